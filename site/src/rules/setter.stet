@@ -1,0 +1,99 @@
+// Fills an empty grid with words at random. Nothing here is trusted: a Puzzle checks its answer.
+import random { Rng }
+import ./alphabet { Letter, letters }
+import ./grid { Grid }
+import ./solver { Filling }
+import ./word_list { words }
+
+// A search that goes badly at first seldom recovers, so it only tries a few words in each slot.
+const tries_per_slot = 3
+
+// A set of letters, with one bit for each.
+type LetterSet = u32
+
+const any_letter: LetterSet = (1 << 26) - 1
+
+// What could still go in each square, and in each slot. A word is known by its position in the
+// list.
+data Draft { letters: List<LetterSet>, choices: List<List<Int>> }
+
+// Keeps trying until it succeeds, so the grid has to be one that the word list can fill.
+pub fn fill(grid: Grid, edit rng: Rng) -> Filling {
+  blank = Draft {
+    letters: List.filled(grid.places.size, any_letter),
+    choices: grid.slots.map(slot => words_of_length(slot.squares.size)),
+  }
+
+  loop {
+    finished = blank.finish(grid, edit rng) else continue
+    return finished.letters.map(set => letters[set.trailing_zeros()])
+  }
+}
+
+fn words_of_length(length: Int) -> List<Int> {
+  List.filled_by(words.size, i => i).filter(i => words[i].size == length)
+}
+
+fn Draft.finish(self, grid: Grid, edit rng: Rng) -> Draft? {
+  undecided = List.filled_by(@choices.size, slot => slot).filter(slot => @choices[slot].size > 1)
+  tightest = undecided.min_by(slot => @choices[slot].size) else {
+    has_repeat = Set.of(@choices).size < @choices.size
+    return if has_repeat { none } else { self }
+  }
+
+  choices = @choices[tightest]
+  for choice in rng.sample(choices, min(tries_per_slot, choices.size)) {
+    var next = copy self
+    next.choices[tightest] = [choice]
+    if next.settle(grid, tightest) and next.finish(grid, edit rng) is some(done) { return done }
+  }
+
+  none
+}
+
+// Follows a change in one slot through all its crossings. Returns false if some slot has no word
+// left.
+fn Draft.settle(edit self, grid: Grid, changed: Int) -> Bool {
+  var waiting: List<Int> = [changed]
+  while not waiting.is_empty() {
+    slot = waiting.remove(0)
+    narrowed = @narrow(slot, grid.slots[slot].squares)
+    if @choices[slot].is_empty() { return false }
+    for other, crossing in grid.slots {
+      is_affected = other != slot and crossing.squares.any(square => narrowed.has(square))
+      if is_affected and not waiting.has(other) { waiting.push(other) }
+    }
+  }
+
+  true
+}
+
+// Drops the words that no longer fit a slot, and then the letters that only those words used.
+// Returns the squares that lost a letter.
+fn Draft.narrow(edit self, slot: Int, squares: [Int]) -> List<Int> {
+  allowed = squares.map(square => @letters[square])
+  @choices[slot].retain(choice => uses_only(words[choice], allowed))
+
+  var used = List.filled(squares.size, u32(0))
+  for choice in @choices[slot] {
+    for i, letter in words[choice] { used[i] |= only(letter) }
+  }
+
+  var narrowed = List<Int>()
+  for i, square in squares {
+    if used[i] != allowed[i] { narrowed.push(square) }
+    @letters[square] = used[i]
+  }
+
+  narrowed
+}
+
+fn uses_only(word: [Letter], allowed: [LetterSet]) -> Bool {
+  for i, letter in word {
+    if (allowed[i] & only(letter)) == 0 { return false }
+  }
+
+  true
+}
+
+fn only(letter: Letter) -> LetterSet { 1 << (letter - 'A') }
