@@ -1,0 +1,94 @@
+// A crossword under the spell. Every Puzzle has exactly one filling that fits what shows.
+import ./alphabet { Letter }
+import ./grid { Grid, Slot }
+import ./height { Height, full_height }
+import ./lookalikes { look_alike, lookalikes_of }
+import ./solver { Filling, fits }
+import ./word_list { Word, words }
+
+// Each list has one item for each square. A square's options are the letters that it could be
+// taken for.
+pub type Puzzle {
+  pub readonly grid: Grid,
+  pub readonly answer: Filling,
+  pub readonly heights: List<Height>,
+  pub readonly options: List<List<Letter>>,
+}
+  claim @grid.places.size == @answer.size == @heights.size == @options.size
+  claim every square, letter in @answer {
+    @options[square] == lookalikes_of(letter, @heights[square])
+  }
+  claim fits(@answer, @grid, @options, words)
+  claim is_only_fit(@answer, @grid, @options)
+
+pub spec fn is_only_fit(answer: [Letter], grid: Grid, options: [List<Letter>]) -> Bool {
+  every filling: Filling {
+    if fits(filling, grid, options, words) { filling == answer }
+  }
+}
+
+// Hides the answer above `showing`, and then reveals extra height until no other filling fits.
+// Returns none if the answer isn't a crossword of listed words.
+pub fn cast_spell(grid: Grid, answer: Filling, showing: Height) -> Puzzle? {
+  claim (result is not none) == is_crossword(answer, grid)
+  claim if result is some(puzzle) {
+    puzzle.grid == grid and puzzle.answer == answer and every it in puzzle.heights { it >= showing }
+  }
+
+  // Nothing extra is revealed if there was no doubt to settle.
+  claim if result is some(puzzle) and is_only_fit(answer, grid, options_at(answer, showing)) {
+    every it in puzzle.heights { it == showing }
+  }
+
+  if not is_crossword(answer, grid) { return none }
+  var heights = List.filled(answer.size, showing)
+  var options = options_at(answer, showing)
+  while solver.find_rival(answer, grid, options, words) is some(rival) {
+    square = easiest_to_tell(answer, rival)
+    heights[square] = telling_height(answer[square], rival[square], heights[square])
+    options[square] = lookalikes_of(answer[square], heights[square])
+  }
+
+  Puzzle { grid, answer, heights, options }
+}
+
+pub fn is_crossword(filling: [Letter], grid: Grid) -> Bool {
+  filling.size == grid.places.size
+    and grid.slots.all(slot => words.has(slot.squares.map(square => filling[square])))
+}
+
+pub fn options_at(answer: [Letter], height: Height) -> List<List<Letter>> {
+  answer.map(letter => lookalikes_of(letter, height))
+}
+
+// Of the squares where two fillings differ, the one whose letters part nearest the ground.
+fn easiest_to_tell(answer: [Letter], rival: [Letter]) -> Int {
+  differing = List.filled_by(answer.size, it => it).filter(it => answer[it] != rival[it])
+  differing.min_by(it => telling_height(answer[it], rival[it], 1)) else panic("they don't differ")
+}
+
+fn telling_height(a: Letter, b: Letter, from: Height) -> Height {
+  claim result >= from
+
+  for height in from..full_height {
+    if not look_alike(a, b, height) { return height }
+  }
+
+  full_height
+}
+
+pub fn Puzzle.raise(edit self, square: Int, height: Height) {
+  require 0 <= square < @heights.size and height >= @heights[square]
+  claim @grid == old @grid and @answer == old @answer
+  claim every other, was in old @heights {
+    @heights[other] == if other == square { height } else { was }
+  }
+
+  @heights[square] = height
+  @options[square] = lookalikes_of(@answer[square], height)
+}
+
+// The listed words that have the right feet for a slot, whatever crosses it.
+pub fn Puzzle.candidates(self, slot: Slot) -> List<Word> {
+  solver.candidates(slot.squares, @options, words)
+}
