@@ -17,12 +17,22 @@ const any_letter: LetterSet = (1 << 26) - 1
 // list.
 data Draft { letters: List<LetterSet>, choices: List<List<Int>> }
 
+// A small grid has few enough fillings that chance would repeat one within a year. So the words are
+// dealt into a batch for each week of the year, and the longest slot takes its word from one batch.
+pub const batches = 53
+
 // Keeps trying until it succeeds, so the grid has to be one that the word list can fill.
-pub fn fill(grid: Grid, edit rng: Rng) -> Filling {
-  blank = Draft {
+pub fn fill(grid: Grid, batch: Int, edit rng: Rng) -> Filling {
+  require 0 <= batch < batches
+
+  var blank = Draft {
     letters: List.filled(grid.places.size, any_letter),
     choices: grid.slots.map(slot => words_of_length(slot.squares.size)),
   }
+
+  lengths = grid.slots.map(slot => slot.squares.size)
+  longest = lengths.find_where(it => it == lengths.max()) else panic("the grid has no slots")
+  blank.choices[longest].retain(choice => choice % batches == batch)
 
   loop {
     finished = blank.finish(grid, edit rng) else continue

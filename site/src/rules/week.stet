@@ -3,14 +3,15 @@ import time
 import ./height { Height }
 
 // `showing` is the height that the spell misses, before any that's added to settle a doubt.
-pub table Weekday | title: Str  | showing: Height | shape: Str {
-  monday          | "Monday"    | 7               | "#... .... .... ...#"
-  tuesday         | "Tuesday"   | 6               | "...## ...## ..... ##... ##..."
-  wednesday       | "Wednesday" | 5               | "##... #.... ..... ....# ...##"
-  thursday        | "Thursday"  | 4               | "....# ....# ..... #.... #...."
-  friday          | "Friday"    | 3               | "#...# ..... ..... ..... #...#"
-  saturday        | "Saturday"  | 2               | "###... ##.... ##.... ....## ....## ...###"
-  sunday          | "Sunday"    | 1               | "...### ....## .....# #..... ##.... ###..."
+// At least `doubtful` of the words can't be told from their own feet, and need their crossings.
+pub table Weekday | title: Str  | showing: Height | doubtful: Int | shape: Str {
+  monday          | "Monday"    | 7               | 3             | "#... .... .... ...#"
+  tuesday         | "Tuesday"   | 6               | 4             | "...## ...## ..... ##... ##..."
+  wednesday       | "Wednesday" | 5               | 5             | "##... #.... ..... ....# ...##"
+  thursday        | "Thursday"  | 4               | 6             | "...## ....# ..... #.... #...."
+  friday          | "Friday"    | 3               | 7             | "#.... #.... ..... ....# ....#"
+  saturday        | "Saturday"  | 2               | 8             | "###... ##.... ##.... ....## ....## ...###"
+  sunday          | "Sunday"    | 1               | 9             | "...### ....## .....# #..... ##.... ###..."
 }
 
 // Harder days leave less and less showing.

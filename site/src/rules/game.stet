@@ -1,0 +1,96 @@
+// A puzzle, and what the player has done to it.
+import ./alphabet { Letter }
+import ./height { Height, full_height }
+import ./lookalikes { lookalikes_of }
+import ./puzzle { Puzzle }
+
+pub const lifts_allowed = 3
+
+// `entries` has the player's letter for each square, and `lifted` the squares that hints went to.
+pub type Game {
+  pub readonly puzzle: Puzzle,
+  pub readonly entries: List<Letter?>,
+  pub readonly lifted: List<Int>,
+}
+  claim @entries.size == @puzzle.answer.size
+  claim @lifted.size <= 3
+
+pub fn Game.new(take puzzle: Puzzle) -> Game {
+  Game { entries: List.filled(puzzle.answer.size, none), puzzle, lifted: [] }
+}
+
+pub fn Game.enter(edit self, square: Int, entry: Letter?) {
+  require 0 <= square < @entries.size
+  claim @entries[square] == entry
+  claim identical(@puzzle, old @puzzle) and @lifted == old @lifted
+
+  @entries[square] = entry
+}
+
+pub fn Game.is_solved(self) -> Bool {
+  claim result == every square, letter in @puzzle.answer { @entries[square] == letter }
+
+  @squares().all(square => @is_restored(square))
+}
+
+pub fn Game.squares(self) -> List<Int> { List.filled_by(@entries.size, square => square) }
+
+fn Game.is_restored(self, square: Int) -> Bool { @entries[square] == @puzzle.answer[square] }
+
+pub fn Game.lifts_left(self) -> Int { lifts_allowed - @lifted.size }
+
+// A square could be any of its lookalikes, until the player has put its own letter back.
+fn Game.letters_possible(self, square: Int) -> Int {
+  if @is_restored(square) { 1 } else { @puzzle.options[square].size }
+}
+
+// Lifts the spell on one square, and returns it. Returns none, and spends nothing, if the lifts
+// have run out or no square is in doubt.
+pub fn Game.lift(edit self) -> Int? {
+  spec was = old self
+  spec size = was.entries.size
+  claim (result is none)
+    == (was.lifted.size == 3 or every square in 0..size { was.letters_possible(square) <= 1 })
+  claim if result is none { identical(self, was) }
+  claim @entries == was.entries and @puzzle.answer == was.puzzle.answer
+
+  // A hint goes to the square with the most letters still possible.
+  claim if result is some(square) {
+    0 <= square < size
+      and @lifted == was.lifted + [square]
+      and every other in 0..size { was.letters_possible(other) <= was.letters_possible(square) }
+  }
+
+  // It's never wasted on a letter that's right already, and it leaves the other squares alone.
+  claim if result is some(square) {
+    was.entries[square] != was.puzzle.answer[square] and every other in 0..size {
+      other == square or @puzzle.heights[other] == was.puzzle.heights[other]
+    }
+  }
+
+  if @lifts_left() == 0 { return none }
+  square = try @most_doubtful_square()
+  if @letters_possible(square) <= 1 { return none }
+  @puzzle.raise(square, @lifted_height(square))
+  @lifted.push(square)
+  square
+}
+
+// A tie goes to a square that hasn't been lifted, and then to the one that needs the smallest lift.
+fn Game.most_doubtful_square(self) -> Int? {
+  most = try @squares().map(square => @letters_possible(square)).max()
+  tied = @squares().filter(square => @letters_possible(square) == most)
+  tied.min_by(square => {
+    (@lifted.has(square), @lifted_height(square) - @puzzle.heights[square])
+  })
+}
+
+// A lift goes just far enough to rule out at least half of the wrong letters.
+fn Game.lifted_height(self, square: Int) -> Height {
+  goal = (@puzzle.options[square].size + 1) / 2
+  for height in @puzzle.heights[square]..full_height {
+    if lookalikes_of(@puzzle.answer[square], height).size <= goal { return height }
+  }
+
+  full_height
+}
