@@ -59,7 +59,7 @@ table outline(letter: Letter) -> List<Line> {
   'T' => lines([(6, 0), (6, 18)]) + roof
   'U' => bowl + lines([(0, 4), (0, 18)]) + lines([(12, 4), (12, 18)])
   'V' => lines([(0, 18), (0, 11), (6, 0), (12, 11), (12, 18)])
-  'W' => left_stem + right_stem + lines([(0, 0), (6, 9), (12, 0)])
+  'W' => lines([(0, 18), (2, 0), (6, 11), (10, 0), (12, 18)])
   'X' => lines([(0, 0), (0, 1), (12, 17), (12, 18)]) + lines([(12, 0), (12, 1), (0, 17), (0, 18)])
   'Y' => lines([(6, 0), (6, 8)]) + lines([(0, 18), (6, 8), (12, 18)])
   'Z' => floor + lines([(0, 0), (0, 2), (12, 16), (12, 18)]) + roof

@@ -1,0 +1,20 @@
+.page {
+  display: grid;
+  grid-template-columns: minmax(0, 1fr);
+  gap: 1.25rem;
+  max-width: 64rem;
+  margin: 0 auto;
+  padding: 1.5rem 1.5rem 3rem;
+  color: inherit;
+  background: none;
+}
+
+header { display: flex; align-items: center; gap: 0.5rem; }
+h1 { flex: 1; margin: 0; font-size: clamp(1.1rem, 5.4vw, 2.6rem); }
+
+main {
+  display: grid;
+  grid-template-columns: minmax(0, 1.15fr) minmax(0, 1fr);
+  gap: 1rem 2rem;
+  align-items: start;
+}

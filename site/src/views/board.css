@@ -1,0 +1,81 @@
+.board {
+  display: grid;
+  grid-template: repeat(var(--side), minmax(0, 1fr)) / repeat(var(--side), minmax(0, 1fr));
+  gap: 4px;
+  aspect-ratio: 1;
+  padding: 10px;
+  border: 1px solid var(--edge);
+  border-radius: 18px;
+  background: #110d24;
+  box-shadow: 0 20px 60px -20px #8b6be866;
+}
+
+/* A square is 25 units tall, and its letter stands 22 units from the top. The hem leaves room for
+   the round ends of the strokes, or one that stops short would look like one that goes on. */
+.square {
+  --hem: calc((21.3 - var(--showing)) * 4%);
+  position: relative;
+  min-width: 0;
+  min-height: 0;
+  height: auto;
+  padding: 0;
+  overflow: hidden;
+  border-radius: 8px;
+  background: var(--paper);
+}
+
+small {
+  position: absolute;
+  top: 3%;
+  left: 5%;
+  color: #4b3d78;
+  font-size: clamp(0.55rem, 1.4vw, 0.75rem);
+  font-weight: 600;
+  line-height: 1.1;
+}
+
+svg {
+  position: absolute;
+  inset: 0;
+  width: 100%;
+  height: 100%;
+  fill: none;
+  stroke-width: 170;
+  stroke-linecap: round;
+}
+
+.scraps {
+  stroke: var(--ink);
+  clip-path: inset(var(--hem) 0 0);
+  transition: clip-path 0.9s ease-out;
+}
+
+.mist {
+  position: absolute;
+  inset: 0 0 auto;
+  height: var(--hem);
+  border-bottom: 1px solid #8b6be8aa;
+  background: linear-gradient(#8b6be812, #8b6be82a 55%, #8b6be877);
+  transition: height 0.9s ease-out;
+}
+
+/* Two sparks drift up from the edge of the spell. */
+.mist::before, .mist::after {
+  content: "";
+  position: absolute;
+  bottom: 3%;
+  left: 10%;
+  width: 11%;
+  aspect-ratio: 1;
+  background: white;
+  clip-path: polygon(50% 0, 60% 40%, 100% 50%, 60% 60%, 50% 100%, 40% 60%, 0 50%, 40% 40%);
+  opacity: 0;
+  animation: spark 6s calc(var(--diagonal) * -1.3s) ease-out infinite;
+}
+
+.mist::after { left: 80%; width: 8%; animation-duration: 7.7s; }
+
+@keyframes spark {
+  15% { opacity: 0.95; }
+  60%, 100% { opacity: 0; transform: translateY(-300%) rotate(90deg); }
+}

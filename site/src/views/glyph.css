@@ -1,0 +1,13 @@
+svg {
+  flex: none;
+  width: 0.76em;
+  height: 1em;
+  fill: none;
+  stroke-width: 210;
+  stroke-linecap: round;
+}
+
+.body { stroke: var(--glyph-body, #9f8ddd); }
+.feet { stroke: var(--glyph-feet, var(--gold)); stroke-width: 240; }
+.lettering { display: flex; gap: 0.09em; }
+.space { flex: none; width: 0.3em; }
