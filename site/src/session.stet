@@ -1,8 +1,61 @@
 // The game that's on the screen, and what the player can do to it.
 import ./calendar
+import ./rules/alphabet { Letter }
+import ./rules/cursor { Cursor, start_of }
 import ./rules/daily
 import ./rules/game { Game }
+import ./rules/grid { Direction }
+import ./rules/review { judge }
 
 live puzzle = daily.puzzle_for(calendar.date)
 
-pub live game = Game(@puzzle)
+pub var game = Game(@puzzle)
+pub var cursor = Cursor {}
+
+pub live is_solved = @game.is_solved()
+pub live slot = @cursor.slot(@puzzle.grid)
+pub live unlisted_slots = @puzzle.grid.slots.filter(it => judge(@game, it) == :unlisted)
+
+// Choosing the same square again switches between across and down.
+pub fn select(square: Int) {
+  move_to(if square == @cursor.square { @cursor.turned() } else { Cursor { ..@cursor, square } })
+}
+
+pub fn follow_arrow(direction: Direction, steps: Int) {
+  move_to(@cursor.after_arrow(@puzzle.grid, direction, steps))
+}
+
+pub fn next_word() {
+  if @cursor.later_slots(@puzzle.grid).first() is some(next) { move_to(start_of(next)) }
+}
+
+pub fn previous_word() {
+  if @cursor.later_slots(@puzzle.grid).last() is some(previous) { move_to(start_of(previous)) }
+}
+
+pub fn type_letter(letter: Letter) {
+  enter(letter)
+  if @cursor.moved(@puzzle.grid, 1) is some(next) { move_to(next) } else { leave_finished_word() }
+}
+
+pub fn backspace() {
+  if @game.entries[@cursor.square] is none { move_to(@cursor.backed_up(@puzzle.grid)) }
+  enter(none)
+}
+
+pub fn delete() { enter(none) }
+
+// The cursor stays in a word that has something wrong with it, so that the player sees what.
+fn leave_finished_word() {
+  if judge(@game, @slot) != :plausible { return }
+  next =
+    @cursor.later_slots(@puzzle.grid).first_where(it => judge(@game, it) != :plausible) else return
+  move_to(start_of(next))
+}
+
+fn move_to(next: Cursor) { @cursor = next }
+
+fn enter(entry: Letter?) {
+  if @is_solved { return }
+  @game.enter(@cursor.square, entry)
+}

@@ -22,7 +22,12 @@
   overflow: hidden;
   border-radius: 8px;
   background: var(--paper);
+  touch-action: manipulation;
+  transition: background-color 0.12s;
 }
+
+.square.in-word { background: #ffe9ae; }
+.square.has-cursor { background: var(--gold); outline: 3px solid white; outline-offset: -1px; }
 
 small {
   position: absolute;
@@ -43,6 +48,10 @@ svg {
   stroke-width: 170;
   stroke-linecap: round;
 }
+
+.entry { stroke: #5733c9; animation: grow 0.25s ease-out; }
+.unlisted .entry { stroke: #b4530a; }
+.wrong-feet .entry { stroke: var(--wrong); animation: topple 0.4s ease-out; rotate: 9deg; }
 
 .scraps {
   stroke: var(--ink);
@@ -79,3 +88,20 @@ svg {
   15% { opacity: 0.95; }
   60%, 100% { opacity: 0; transform: translateY(-300%) rotate(90deg); }
 }
+
+/* The spell breaks in a wave from the top left corner. */
+.solved .square {
+  --wave: calc(var(--diagonal) * 90ms);
+  background: var(--paper);
+  outline-color: transparent;
+  animation: hop 0.6s var(--wave) ease-in-out;
+}
+
+.solved .square:focus-visible { outline-color: var(--gold); }
+.solved .mist { top: -1px; height: 0; overflow: hidden; transition-delay: var(--wave); }
+.solved .entry { stroke: var(--ink); transition: stroke 0.6s var(--wave); }
+.solved { box-shadow: 0 0 70px -10px #ffcf5c66; transition: box-shadow 1.5s; }
+
+@keyframes grow { from { clip-path: inset(var(--hem) 0 0); } to { clip-path: inset(0); } }
+@keyframes topple { from { rotate: 0deg; } 40% { rotate: -7deg; } }
+@keyframes hop { 40% { translate: 0 -12%; } }

@@ -1,12 +1,22 @@
-import ../rules/alphabet { feet }
+import ../keyboard
+import ../rules/alphabet { feet, strokes_of }
 import ../rules/height { top_of }
-import ../rules/strokes { path }
+import ../rules/review
+import ../rules/strokes { Stroke, path }
 import ../session
+import ../wording
 
 pub view Board() {
   grid = session.game.puzzle.grid
 
-  <div class="board" role="group" aria-label="Crossword" style.--side={grid.side}>
+  <div
+    class="board"
+    class.solved={session.is_solved}
+    role="group"
+    aria-label="Crossword"
+    style.--side={grid.side}
+    on.keydown={keyboard.press_on_board(event)}
+  >
     for square in 0..grid.places.size { <Square square={square}/> }
   </div>
 }
@@ -15,18 +25,32 @@ view Square(square: Int) {
   puzzle = session.game.puzzle
   place = puzzle.grid.places[square]
   height = puzzle.heights[square]
+  has_cursor = session.cursor.square == square
 
-  <div
-    class="square"
+  <button
+    id="square-{square}"
+    class="plain square"
+    class.in-word={session.slot.squares.has(square)}
+    class.has-cursor={has_cursor}
+    class.unlisted={session.unlisted_slots.any(slot => slot.squares.has(square))}
+    class.wrong-feet={review.has_wrong_feet(session.game, square)}
+    aria-label={wording.describe_square(session.game, square)}
+    tabindex={if has_cursor { 0 } else { -1 }}
     style.grid-row={place.row + 1}
     style.grid-column={place.column + 1}
     style.--showing={top_of(height)}
     style.--diagonal={place.row + place.column}
+    on.click={session.select(square)}
   >
     <span class="mist"></span>
     if puzzle.grid.number_at(square) is some(number) { <small>"{number}"</small> }
-    <svg class="scraps" viewBox="-650 -2200 2500 2500" aria-hidden="true">
-      <path d={path(feet(puzzle.answer[square], height))}/>
-    </svg>
-  </div>
+    if session.game.entries[square] is some(letter) {
+      <Ink class="entry" strokes={strokes_of(letter)} key={letter}/>
+    }
+    <Ink class="scraps" strokes={feet(puzzle.answer[square], height)}/>
+  </button>
+}
+
+view Ink(strokes: [Stroke], ...svg) {
+  <svg viewBox="-650 -2200 2500 2500" aria-hidden="true" ...><path d={path(strokes)}/></svg>
 }

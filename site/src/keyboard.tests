@@ -1,0 +1,68 @@
+import test_tabs { css, open_tab }
+import ./player { board, monday, square, squares_with, type_keys }
+
+with test_tabs
+
+test "typing runs on from word to word, and a solved board takes no more" {
+  tab = open_tab("/")
+  type_keys(tab, "BOAW")
+  expect board(tab) == "BOAW.........."
+  expect squares_with(tab, "in-word") == [3, 4, 5, 6] and tab.is_focused(square(4))
+  expect tab.count(css(".board.solved")) == 0
+
+  type_keys(tab, "AITABLEYESX")
+  tab.press("backspace")
+  expect board(tab) == monday and tab.count(css(".board.solved")) == 1
+}
+
+test "a second click or a space switches direction" {
+  tab = open_tab("/")
+  tab.click(square(1))
+  tab.click(square(1))
+  type_keys(tab, "OI")
+  expect board(tab) == ".O...I........"
+  tab.press("space")
+  expect squares_with(tab, "in-word") == [7, 8, 9, 10]
+}
+
+test "arrows turn, move, and stop at an edge" {
+  tab = open_tab("/")
+  for key in ["left", "down"] { tab.press(key) }
+  expect squares_with(tab, "has-cursor") == [0] and squares_with(tab, "in-word") == [0, 4, 8, 12]
+  for key in ["down", "down", "up", "right", "right"] { tab.press(key) }
+  expect squares_with(tab, "has-cursor") == [5]
+}
+
+test "Enter goes round the words in either direction" {
+  tab = open_tab("/")
+  tab.click(square(1))
+  tab.press("shift+enter")
+  expect squares_with(tab, "in-word") == [3, 7, 11]
+  tab.press("enter")
+  tab.press("enter")
+  expect squares_with(tab, "in-word") == [3, 4, 5, 6]
+}
+
+test "Backspace undoes typing across words, and stops at the start" {
+  tab = open_tab("/")
+  type_keys(tab, "BOAW")
+  for _ in 0..2 { tab.press("backspace") }
+  expect board(tab) == "BO............"
+  for key in ["left", "left", "delete", "backspace"] { tab.press(key) }
+  expect board(tab) == ".O............" and squares_with(tab, "has-cursor") == [0]
+}
+
+test "other keys, and the browser's shortcuts, enter nothing" {
+  tab = open_tab("/")
+  for key in ["1", "é", "ctrl+b", "alt+b", "escape"] { tab.press(key) }
+  expect board(tab) == ".............."
+}
+
+test "wrong feet and unlisted words are marked, and keep the cursor in the word" {
+  tab = open_tab("/")
+  type_keys(tab, "BOX")
+  expect squares_with(tab, "wrong-feet") == [2] and squares_with(tab, "has-cursor") == [2]
+  tab.click(square(0))
+  type_keys(tab, "DOA")
+  expect squares_with(tab, "wrong-feet").is_empty() and squares_with(tab, "unlisted") == [0, 1, 2]
+}

@@ -1,0 +1,23 @@
+// The page's sentences about a game.
+import ./rules/alphabet { Letter, spell }
+import ./rules/game { Game }
+import ./rules/review
+
+// Gives "A", "A or H", "A, H or M" and so on.
+pub fn either(letters: [Letter]) -> Text {
+  var names = letters.map(letter => spell([letter]))
+  last = names.pop() else return ""
+  if names.is_empty() { last } else { "{names.join(", ")} or {last}" }
+}
+
+pub fn position(game: Game, square: Int) -> Text {
+  place = game.puzzle.grid.places[square]
+  "Row {place.row + 1}, column {place.column + 1}"
+}
+
+// All that a square shows, for someone who can't see it.
+pub fn describe_square(game: Game, square: Int) -> Text {
+  entry = if game.entries[square] is some(letter) { spell([letter]) } else { "empty" }
+  joiner = if review.has_wrong_feet(game, square) { "but has" } else { "with" }
+  "{position(game, square)}: {entry}, {joiner} the feet of {either(game.puzzle.options[square])}"
+}
