@@ -25,6 +25,13 @@ body {
   background: radial-gradient(70rem 36rem at 50% -6rem, #382a72, transparent) no-repeat var(--night);
 }
 
+.panel {
+  padding: 0.75rem;
+  border: 1px solid var(--edge);
+  border-radius: 18px;
+  background: var(--panel);
+}
+
 /* The small heading over a panel. */
 .caption {
   margin: 0;

@@ -16,5 +16,11 @@ main {
   display: grid;
   grid-template-columns: minmax(0, 1.15fr) minmax(0, 1fr);
   gap: 1rem 2rem;
-  align-items: start;
+}
+
+.desk { display: grid; grid-template-rows: 1fr; gap: 0.75rem; }
+
+@media (max-width: 46rem) {
+  .page { gap: 0.7rem; max-width: 32rem; padding: 0.6rem 0.75rem 2rem; }
+  main { grid-template-columns: minmax(0, 1fr); gap: 0.6rem; }
 }

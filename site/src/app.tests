@@ -15,3 +15,14 @@ test "the board draws each letter's feet, and nothing above them" {
     expect tab.attribute(css(".square:nth-child({nth}) .scraps path"), "d") == leg
   }
 }
+
+test "the alphabet is shown in the day's families" {
+  tab = open_tab("/")
+  families = ".families section:first-child li"
+  names = List.filled_by(tab.count(css(families)), i => {
+    tab.name_of(css("{families}:nth-child({i + 1}) .lettering"))
+  })
+
+  expect names == ["GOU", "ITY", "BD", "EL", "FP", "HM"]
+  expect tab.count(css(".families section:last-child li")) == 12
+}

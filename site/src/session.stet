@@ -38,6 +38,12 @@ pub fn type_letter(letter: Letter) {
   if @cursor.moved(@puzzle.grid, 1) is some(next) { move_to(next) } else { leave_finished_word() }
 }
 
+// Picking the letter that's already there takes it out.
+pub fn pick(square: Int, letter: Letter) {
+  move_to(Cursor { ..@cursor, square })
+  enter(if @game.entries[square] == letter { none } else { letter })
+}
+
 pub fn backspace() {
   if @game.entries[@cursor.square] is none { move_to(@cursor.backed_up(@puzzle.grid)) }
   enter(none)

@@ -1,6 +1,7 @@
 // The page's sentences about a game.
 import ./rules/alphabet { Letter, spell }
 import ./rules/game { Game }
+import ./rules/grid { Slot }
 import ./rules/review
 
 // Gives "A", "A or H", "A, H or M" and so on.
@@ -21,3 +22,17 @@ pub fn describe_square(game: Game, square: Int) -> Text {
   joiner = if review.has_wrong_feet(game, square) { "but has" } else { "with" }
   "{position(game, square)}: {entry}, {joiner} the feet of {either(game.puzzle.options[square])}"
 }
+
+pub fn describe_slot(game: Game, slot: Slot) -> Text {
+  if slot.squares.first_where(it => review.has_wrong_feet(game, it)) is some(square) {
+    return "{entered(game, [square])} doesn’t stand like that."
+  }
+
+  match review.judge(game, slot) {
+    :plausible => "{entered(game, slot.squares)} is in the word list."
+    :unlisted => "{entered(game, slot.squares)} isn’t in the word list."
+    else => "Pick a letter from each column."
+  }
+}
+
+fn entered(game: Game, squares: [Int]) -> Text { spell(squares.filter_map(it => game.entries[it])) }

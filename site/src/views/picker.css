@@ -1,0 +1,52 @@
+.picker { display: flex; flex-direction: column; gap: 0.5rem; }
+header { display: flex; align-items: center; }
+hgroup { flex: 1; display: block; min-width: 0; text-align: center; }
+h2 { margin: 0; font-size: 1.3rem; }
+
+.verdict { margin: 0; color: var(--haze); font-size: 0.88rem; }
+.verdict.plausible { color: #8fe3b4; }
+.verdict.unlisted { color: #ffb36b; }
+.verdict.wrong_feet { color: #ff9aa5; }
+
+.reels {
+  --row: 2.2rem;
+  flex: 1;
+  display: flex;
+  align-items: center;
+  justify-content: center;
+  gap: 0.4rem;
+  min-height: calc(var(--rows) * var(--row) + 8px);
+}
+
+.reel {
+  flex: 0 1 4rem;
+  display: grid;
+  grid-auto-rows: var(--row);
+  padding: 3px;
+  border: 1px solid transparent;
+  border-radius: 12px;
+  background: var(--night);
+}
+
+.reel.has-cursor { border-color: var(--gold); }
+
+.reel button {
+  --glyph-body: #d9cffa;
+  display: grid;
+  place-content: center;
+  min-height: 0;
+  border-radius: 8px;
+  font-size: 1.6rem;
+  cursor: pointer;
+  touch-action: manipulation;
+}
+
+@media (hover: hover) {
+  .reel button:hover { background: var(--edge); }
+}
+
+.reel button[aria-pressed="true"] {
+  --glyph-body: #5733c9;
+  --glyph-feet: var(--ink);
+  background: var(--paper);
+}

@@ -1,0 +1,51 @@
+// The current word, with a column of lookalikes for each square. On a phone, this is the keyboard.
+import icons { Icon }
+import ../rules/alphabet { spell }
+import ../rules/review
+import ../session
+import ../wording
+import ./glyph { Glyph }
+
+pub view Picker() {
+  slot = session.slot
+
+  // Every word gets room for the tallest column, so that nothing below jumps about.
+  rows = session.game.puzzle.options.map(it => it.size).max() else 1
+
+  <section class="panel picker" aria-label="Current word">
+    <header>
+      <button class="ghost icon" aria-label="Previous word" on.click={session.previous_word()}>
+        <Icon name={icons.chevron_left}/>
+      </button>
+      <hgroup>
+        <h2>{slot.title()}</h2>
+        <p class="verdict {review.judge(session.game, slot).name}" aria-live="polite">
+          {wording.describe_slot(session.game, slot)}
+        </p>
+      </hgroup>
+      <button class="ghost icon" aria-label="Next word" on.click={session.next_word()}>
+        <Icon name={icons.chevron_right}/>
+      </button>
+    </header>
+    <div class="reels" style.--rows={rows}>
+      for square in slot.squares { <Reel square={square}/> }
+    </div>
+  </section>
+}
+
+view Reel(square: Int) {
+  puzzle = session.game.puzzle
+
+  <div class="reel" class.has-cursor={session.cursor.square == square}>
+    for letter in puzzle.options[square] {
+      <button
+        class="plain"
+        aria-label="{wording.position(session.game, square)}: {spell([letter])}"
+        aria-pressed={session.game.entries[square] == letter}
+        on.click={session.pick(square, letter)}
+      >
+        <Glyph letter={letter} height={puzzle.heights[square]}/>
+      </button>
+    }
+  </div>
+}

@@ -1,0 +1,48 @@
+import test_tabs { BrowserTab, css, open_tab }
+import ../player { board, letter_drawn, square, type_keys }
+
+with test_tabs
+
+fn reels(tab: BrowserTab) -> List<Text> {
+  List.filled_by(tab.count(css(".reel")), column => {
+    buttons = ".reel:nth-child({column + 1}) button"
+    List
+      .filled_by(tab.count(css(buttons)), row => {
+        letter_drawn(tab, css("{buttons}:nth-child({row + 1}) .body"))
+      })
+      .join("")
+  })
+}
+
+fn heading(tab: BrowserTab) -> List<Text> { tab.texts(css(".picker hgroup > *")) }
+
+test "each square of the current word offers its lookalikes" {
+  tab = open_tab("/")
+  expect reels(tab) == ["BD", "GOU", "A"]
+  tab.click("Next word")
+  expect heading(tab) == ["4 Across", "Pick a letter from each column."]
+  expect reels(tab) == ["W", "A", "ITY", "ITY"]
+  for _ in 0..3 { tab.click("Previous word") }
+  expect heading(tab)[0] == "3 Down" and reels(tab) == ["A", "ITY", "EL"]
+}
+
+test "a letter is picked, swapped, and picked again to take it out" {
+  tab = open_tab("/")
+  tab.click("Row 1, column 3: U")
+  tab.click("Row 1, column 3: O")
+  expect board(tab) == ".O............"
+  expect letter_drawn(tab, css(".reel [aria-pressed=true] .body")) == "O"
+  tab.click("Row 1, column 3: O")
+  expect board(tab) == ".............."
+}
+
+test "it says how the word stands" {
+  tab = open_tab("/")
+  type_keys(tab, "DOA")
+  expect heading(tab)[1] == "DOA isn’t in the word list."
+  tab.click("Row 1, column 2: B")
+  expect heading(tab)[1] == "BOA is in the word list."
+  tab.click(square(1))
+  type_keys(tab, "R")
+  expect heading(tab)[1] == "R doesn’t stand like that."
+}
