@@ -25,6 +25,9 @@ body {
   background: radial-gradient(70rem 36rem at 50% -6rem, #382a72, transparent) no-repeat var(--night);
 }
 
+button.gold { border-color: transparent; color: var(--ink); background: var(--gold); font-weight: 600; }
+button.gold:enabled:hover { background: #ffdd8a; }
+
 .panel {
   padding: 0.75rem;
   border: 1px solid var(--edge);

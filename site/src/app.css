@@ -15,12 +15,15 @@ h1 { flex: 1; margin: 0; font-size: clamp(1.1rem, 5.4vw, 2.6rem); }
 main {
   display: grid;
   grid-template-columns: minmax(0, 1.15fr) minmax(0, 1fr);
-  gap: 1rem 2rem;
+  grid-template-rows: auto 1fr;
+  gap: 0.75rem 2rem;
 }
 
+.stage { grid-area: 1 / 1 / span 2; }
 .desk { display: grid; grid-template-rows: 1fr; gap: 0.75rem; }
 
 @media (max-width: 46rem) {
   .page { gap: 0.7rem; max-width: 32rem; padding: 0.6rem 0.75rem 2rem; }
   main { grid-template-columns: minmax(0, 1fr); gap: 0.6rem; }
+  .stage { grid-area: auto; }
 }

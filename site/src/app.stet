@@ -1,10 +1,11 @@
 import ./calendar
 import ./keyboard
-import ./rules/week { weekday_of }
+import ./views/apprentice { Apprentice }
 import ./views/board { Board }
 import ./views/families { Families }
 import ./views/glyph { Lettering }
 import ./views/picker { Picker }
+import ./views/tools { Tools }
 
 view Page() {
   <div class="page dark" on.keydown={keyboard.press(event)}>
@@ -12,9 +13,13 @@ view Page() {
       <h1><Lettering text="ONLY THE FEET SHOW" height={5}/></h1>
     </header>
     <main>
+      <Apprentice/>
       <div class="stage"><Board/></div>
-      <div class="desk"><Picker/></div>
+      <div class="desk">
+        <Picker/>
+        <Tools/>
+      </div>
     </main>
-    <Families height={weekday_of(calendar.date).showing}/>
+    <Families height={calendar.weekday.showing}/>
   </div>
 }

@@ -31,5 +31,7 @@ fn letter_of(key: Str) -> Letter? {
 
 fn claim_key(event: KeyEvent) {
   event.prevent_default()
-  Window.focus("square-{session.cursor.square}")
+  focus_cursor()
 }
+
+pub fn focus_cursor() { Window.focus("square-{session.cursor.square}") }

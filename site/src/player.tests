@@ -37,3 +37,5 @@ pub fn squares_with(tab: BrowserTab, class: Str) -> List<Int> {
   all = List.filled_by(tab.count(css(".square")), index => index)
   all.filter(index => tab.count(css("#square-{index}.{class}")) == 1)
 }
+
+pub fn remark(tab: BrowserTab) -> Text { tab.texts(css(".remark"))[0] }

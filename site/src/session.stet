@@ -1,5 +1,6 @@
 // The game that's on the screen, and what the player can do to it.
 import ./calendar
+import ./remarks
 import ./rules/alphabet { Letter }
 import ./rules/cursor { Cursor, start_of }
 import ./rules/daily
@@ -12,6 +13,10 @@ live puzzle = daily.puzzle_for(calendar.date)
 pub var game = Game(@puzzle)
 pub var cursor = Cursor {}
 
+// What came of a lift. It's shown until the player does something else.
+var news: Text? = none
+
+pub live remark = @news else remarks.about(@game, @cursor, calendar.weekday.showing)
 pub live is_solved = @game.is_solved()
 pub live slot = @cursor.slot(@puzzle.grid)
 pub live unlisted_slots = @puzzle.grid.slots.filter(it => judge(@game, it) == :unlisted)
@@ -51,6 +56,22 @@ pub fn backspace() {
 
 pub fn delete() { enter(none) }
 
+pub action lift() {
+  skip if running
+
+  before = copy @game.puzzle.options
+  square = @game.lift() else {
+    @news = remarks.nothing_to_lift
+    return
+  }
+
+  move_to(Cursor { ..@cursor, square })
+  @news = remarks.after_lift(before[square], @game.puzzle.options[square])
+
+  // The mist takes this long to rise, and a double click mustn't spend two lifts.
+  await sleep(800ms)
+}
+
 // The cursor stays in a word that has something wrong with it, so that the player sees what.
 fn leave_finished_word() {
   if judge(@game, @slot) != :plausible { return }
@@ -59,9 +80,13 @@ fn leave_finished_word() {
   move_to(start_of(next))
 }
 
-fn move_to(next: Cursor) { @cursor = next }
+fn move_to(next: Cursor) {
+  @cursor = next
+  @news = none
+}
 
 fn enter(entry: Letter?) {
   if @is_solved { return }
+  @news = none
   @game.enter(@cursor.square, entry)
 }

@@ -25,7 +25,7 @@ pub fn describe_square(game: Game, square: Int) -> Text {
 
 pub fn describe_slot(game: Game, slot: Slot) -> Text {
   if slot.squares.first_where(it => review.has_wrong_feet(game, it)) is some(square) {
-    return "{entered(game, [square])} doesn’t stand like that."
+    return "The {entered(game, [square])} has the wrong feet."
   }
 
   match review.judge(game, slot) {

@@ -68,6 +68,11 @@ svg {
   transition: height 0.9s ease-out;
 }
 
+.lifted .mist {
+  border-bottom: 2px solid #0f9c93;
+  background: linear-gradient(#2cc9be12, #2cc9be33 55%, #2cc9be88);
+}
+
 /* Two sparks drift up from the edge of the spell. */
 .mist::before, .mist::after {
   content: "";

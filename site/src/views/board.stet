@@ -32,6 +32,7 @@ view Square(square: Int) {
     class="plain square"
     class.in-word={session.slot.squares.has(square)}
     class.has-cursor={has_cursor}
+    class.lifted={session.game.lifted.has(square)}
     class.unlisted={session.unlisted_slots.any(slot => slot.squares.has(square))}
     class.wrong-feet={review.has_wrong_feet(session.game, square)}
     aria-label={wording.describe_square(session.game, square)}

@@ -44,5 +44,5 @@ test "it says how the word stands" {
   expect heading(tab)[1] == "BOA is in the word list."
   tab.click(square(1))
   type_keys(tab, "R")
-  expect heading(tab)[1] == "R doesn’t stand like that."
+  expect heading(tab)[1] == "The R has the wrong feet."
 }

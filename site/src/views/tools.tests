@@ -1,0 +1,36 @@
+import test_tabs { css, open_tab, wait }
+import ../player { remark, square, squares_with, type_keys }
+import ../rules/alphabet { feet }
+import ../rules/strokes { path }
+
+with test_tabs
+
+test "three lifts go to the squares with three lookalikes, and then the button is off" {
+  tab = open_tab("/")
+  tab.click("Lift the spell, 3 left")
+  expect remark(tab) == "Up it goes! That isn’t G, so it has to be O or U."
+  expect tab.name_of(square(1)) == "Row 1, column 3: empty, with the feet of O or U"
+  expect tab.attribute(css("#square-1 .scraps path"), "d") == path(feet('O', 8))
+  expect tab.is_focused(square(1)) and tab.count(css(".spent")) == 1
+
+  for left in [2, 1] {
+    wait(1s)
+    tab.click("Lift the spell, {left} left")
+  }
+
+  expect squares_with(tab, "lifted") == [1, 5, 6]
+  expect tab.is_disabled("Lift the spell, 0 left")
+}
+
+test "a double click spends one lift" {
+  tab = open_tab("/")
+  tab.double_click(css(".lift"))
+  expect squares_with(tab, "lifted") == [1]
+}
+
+test "a lift isn't spent when only the S is left" {
+  tab = open_tab("/")
+  type_keys(tab, "BOAWAITABLEYE")
+  tab.click("Lift the spell, 3 left")
+  expect remark(tab).starts_with("Save it!") and tab.is_enabled("Lift the spell, 3 left")
+}
