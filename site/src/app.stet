@@ -1,3 +1,5 @@
+import widgets/dialog
+import widgets/tooltips
 import ./calendar
 import ./keyboard
 import ./views/apprentice { Apprentice }
@@ -21,5 +23,7 @@ view Page() {
       </div>
     </main>
     <Families height={calendar.weekday.showing}/>
+    <dialog.ConfirmDialog/>
+    <tooltips.Tooltips/>
   </div>
 }

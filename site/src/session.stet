@@ -1,16 +1,18 @@
 // The game that's on the screen, and what the player can do to it.
 import ./calendar
+import ./diary
 import ./remarks
 import ./rules/alphabet { Letter }
 import ./rules/cursor { Cursor, start_of }
 import ./rules/daily
 import ./rules/game { Game }
 import ./rules/grid { Direction }
+import ./rules/progress { progress_of, resume }
 import ./rules/review { judge }
 
 live puzzle = daily.puzzle_for(calendar.date)
 
-pub var game = Game(@puzzle)
+pub live game = resume(@puzzle, diary.progress_on(calendar.date))
 pub var cursor = Cursor {}
 
 // What came of a lift. It's shown until the player does something else.
@@ -56,17 +58,25 @@ pub fn backspace() {
 
 pub fn delete() { enter(none) }
 
+pub fn rub_out() {
+  var next = copy @game
+  for square in 0..next.entries.size { next.enter(square, none) }
+  save(next)
+  move_to(Cursor {})
+}
+
 pub action lift() {
   skip if running
 
-  before = copy @game.puzzle.options
-  square = @game.lift() else {
+  var next = copy @game
+  square = next.lift() else {
     @news = remarks.nothing_to_lift
     return
   }
 
   move_to(Cursor { ..@cursor, square })
-  @news = remarks.after_lift(before[square], @game.puzzle.options[square])
+  @news = remarks.after_lift(@game.puzzle.options[square], next.puzzle.options[square])
+  save(next)
 
   // The mist takes this long to rise, and a double click mustn't spend two lifts.
   await sleep(800ms)
@@ -88,5 +98,9 @@ fn move_to(next: Cursor) {
 fn enter(entry: Letter?) {
   if @is_solved { return }
   @news = none
-  @game.enter(@cursor.square, entry)
+  var next = copy @game
+  next.enter(@cursor.square, entry)
+  save(next)
 }
+
+fn save(next: Game) { diary.record(calendar.date, progress_of(next)) }

@@ -71,9 +71,20 @@ pub fn Game.lift(edit self) -> Int? {
   if @lifts_left() == 0 { return none }
   square = try @most_doubtful_square()
   if @letters_possible(square) <= 1 { return none }
+  @lift_at(square)
+  square
+}
+
+// Redoes a lift from a saved game, unless it couldn't have happened.
+pub fn Game.repeat_lift(edit self, square: Int) {
+  if 0 <= square < @entries.size and @lifts_left() > 0 { @lift_at(square) }
+}
+
+fn Game.lift_at(edit self, square: Int) {
+  require @lifts_left() > 0
+
   @puzzle.raise(square, @lifted_height(square))
   @lifted.push(square)
-  square
 }
 
 // A tie goes to a square that hasn't been lifted, and then to the one that needs the smallest lift.

@@ -1,4 +1,5 @@
 import icons { Icon }
+import widgets/dialog
 import ../keyboard
 import ../rules/game { lifts_allowed }
 import ../session
@@ -23,5 +24,28 @@ pub view Tools() {
         }
       </span>
     </button>
+    <button
+      class="icon"
+      aria-label="Rub out every letter"
+      data-tip="Rub out every letter"
+      disabled={session.game.entries.all(it => it is none)}
+      on.click={await ask_to_rub_out()}
+    >
+      <Icon name={icons.eraser}/>
+    </button>
   </div>
+}
+
+fn ask_to_rub_out() {
+  is_sure = await dialog.confirm(
+    "Rub out every letter?",
+    detail: "Any lifts that you’ve used stay used.",
+    accept: "Rub out",
+    decline: "Keep them",
+    is_destructive: true,
+  )
+  if is_sure {
+    session.rub_out()
+    keyboard.focus_cursor()
+  }
 }

@@ -1,5 +1,5 @@
 import test_tabs { css, open_tab, wait }
-import ../player { remark, square, squares_with, type_keys }
+import ../player { board, remark, square, squares_with, type_keys }
 import ../rules/alphabet { feet }
 import ../rules/strokes { path }
 
@@ -33,4 +33,20 @@ test "a lift isn't spent when only the S is left" {
   type_keys(tab, "BOAWAITABLEYE")
   tab.click("Lift the spell, 3 left")
   expect remark(tab).starts_with("Save it!") and tab.is_enabled("Lift the spell, 3 left")
+}
+
+test "rubbing out asks first, and doesn't give lifts back" {
+  tab = open_tab("/")
+  expect tab.is_disabled("Rub out every letter")
+  type_keys(tab, "BOA")
+  tab.click("Lift the spell, 3 left")
+  tab.click("Rub out every letter")
+  type_keys(tab, "W")
+  tab.click("Keep them")
+  expect board(tab) == "BOA..........."
+
+  tab.click("Rub out every letter")
+  tab.click("Rub out")
+  type_keys(tab, "D")
+  expect board(tab) == "D............." and tab.is_enabled("Lift the spell, 2 left")
 }
