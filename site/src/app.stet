@@ -1,3 +1,4 @@
+import icons { Icon }
 import widgets/dialog
 import widgets/tooltips
 import ./calendar
@@ -8,12 +9,19 @@ import ./views/families { Families }
 import ./views/glyph { Lettering }
 import ./views/picker { Picker }
 import ./views/tools { Tools }
+import ./views/week_strip { WeekStrip }
 
 view Page() {
   <div class="page dark" on.keydown={keyboard.press(event)}>
     <header>
       <h1><Lettering text="ONLY THE FEET SHOW" height={5}/></h1>
+      if calendar.date.monday() != calendar.today.monday() {
+        <a class="button ghost" href="?day={calendar.today}" aria-label="Back to today">
+          <Icon name={icons.calendar}/><span class="wide-only">"Back to today"</span>
+        </a>
+      }
     </header>
+    <WeekStrip/>
     <main>
       <Apprentice/>
       <div class="stage"><Board/></div>

@@ -1,4 +1,5 @@
 // The game that's on the screen, and what the player can do to it.
+import time
 import ./calendar
 import ./diary
 import ./remarks
@@ -10,15 +11,23 @@ import ./rules/grid { Direction }
 import ./rules/progress { progress_of, resume }
 import ./rules/review { judge }
 
+// The part of a game that isn't saved. `news` says what came of a lift, until the next move.
+data Visit { date: time.Date, cursor: Cursor = Cursor {}, news: Text? = none }
+
+var last_visit = Visit { date: calendar.date }
+
+// A cursor from another day could be off this day's grid.
+live visit = if @last_visit.date == calendar.date {
+  @last_visit
+} else {
+  Visit { date: calendar.date }
+}
+
 live puzzle = daily.puzzle_for(calendar.date)
 
 pub live game = resume(@puzzle, diary.progress_on(calendar.date))
-pub var cursor = Cursor {}
-
-// What came of a lift. It's shown until the player does something else.
-var news: Text? = none
-
-pub live remark = @news else remarks.about(@game, @cursor, calendar.weekday.showing)
+pub live cursor = @visit.cursor
+pub live remark = @visit.news else remarks.about(@game, @cursor, calendar.weekday.showing)
 pub live is_solved = @game.is_solved()
 pub live slot = @cursor.slot(@puzzle.grid)
 pub live unlisted_slots = @puzzle.grid.slots.filter(it => judge(@game, it) == :unlisted)
@@ -70,12 +79,12 @@ pub action lift() {
 
   var next = copy @game
   square = next.lift() else {
-    @news = remarks.nothing_to_lift
+    move_to(@cursor, news: remarks.nothing_to_lift)
     return
   }
 
-  move_to(Cursor { ..@cursor, square })
-  @news = remarks.after_lift(@game.puzzle.options[square], next.puzzle.options[square])
+  news = remarks.after_lift(@game.puzzle.options[square], next.puzzle.options[square])
+  move_to(Cursor { ..@cursor, square }, news: news)
   save(next)
 
   // The mist takes this long to rise, and a double click mustn't spend two lifts.
@@ -90,14 +99,13 @@ fn leave_finished_word() {
   move_to(start_of(next))
 }
 
-fn move_to(next: Cursor) {
-  @cursor = next
-  @news = none
+fn move_to(next: Cursor, news: Text? = none) {
+  @last_visit = Visit { date: calendar.date, cursor: next, news }
 }
 
 fn enter(entry: Letter?) {
   if @is_solved { return }
-  @news = none
+  move_to(@cursor)
   var next = copy @game
   next.enter(@cursor.square, entry)
   save(next)

@@ -1,5 +1,6 @@
 import icons { Icon }
 import widgets/dialog
+import ../calendar
 import ../keyboard
 import ../rules/game { lifts_allowed }
 import ../session
@@ -37,6 +38,7 @@ pub view Tools() {
 }
 
 fn ask_to_rub_out() {
+  asked_about = calendar.date
   is_sure = await dialog.confirm(
     "Rub out every letter?",
     detail: "Any lifts that you’ve used stay used.",
@@ -44,7 +46,9 @@ fn ask_to_rub_out() {
     decline: "Keep them",
     is_destructive: true,
   )
-  if is_sure {
+
+  // The browser's Back button can change the day while the question is open.
+  if is_sure and calendar.date == asked_about {
     session.rub_out()
     keyboard.focus_cursor()
   }

@@ -50,3 +50,14 @@ test "rubbing out asks first, and doesn't give lifts back" {
   type_keys(tab, "D")
   expect board(tab) == "D............." and tab.is_enabled("Lift the spell, 2 left")
 }
+
+test "going back while the question is open doesn't rub out another day" {
+  tab = open_tab("/")
+  type_keys(tab, "BOA")
+  tab.click("Tuesday, Mar 2")
+  type_keys(tab, "A")
+  tab.click("Rub out every letter")
+  tab.back()
+  if tab.is_visible("Rub out") { tab.click("Rub out") }
+  expect board(tab) == "BOA..........."
+}
