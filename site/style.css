@@ -28,6 +28,8 @@ body {
 button.gold { border-color: transparent; color: var(--ink); background: var(--gold); font-weight: 600; }
 button.gold:enabled:hover { background: #ffdd8a; }
 
+dialog { border-color: var(--edge); color: var(--paper); background: var(--panel); }
+
 .panel {
   padding: 0.75rem;
   border: 1px solid var(--edge);

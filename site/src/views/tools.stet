@@ -4,8 +4,11 @@ import ../calendar
 import ../keyboard
 import ../rules/game { lifts_allowed }
 import ../session
+import ./word_book { WordBook }
 
 pub view Tools() {
+  var is_book_open = false
+
   left = session.game.lifts_left()
 
   <div class="tools">
@@ -25,6 +28,7 @@ pub view Tools() {
         }
       </span>
     </button>
+    <button on.click={@is_book_open = true}><Icon name={icons.book_open}/>"Word list"</button>
     <button
       class="icon"
       aria-label="Rub out every letter"
@@ -34,6 +38,7 @@ pub view Tools() {
     >
       <Icon name={icons.eraser}/>
     </button>
+    if @is_book_open { <WordBook on.close={@is_book_open = false}/> }
   </div>
 }
 
