@@ -25,8 +25,18 @@ body {
   background: radial-gradient(70rem 36rem at 50% -6rem, #382a72, transparent) no-repeat var(--night);
 }
 
-button.gold { border-color: transparent; color: var(--ink); background: var(--gold); font-weight: 600; }
-button.gold:enabled:hover { background: #ffdd8a; }
+/* A row of the game's main buttons. */
+.actions { display: flex; flex-wrap: wrap; justify-content: center; gap: 0.5rem; }
+
+.actions > :is(button, a) {
+  min-width: 2.75rem;
+  min-height: 2.75rem;
+  border-color: var(--edge);
+  background: var(--panel);
+}
+
+.actions > .gold { border-color: transparent; color: var(--ink); background: var(--gold); font-weight: 600; }
+.actions > :is(button:enabled, a):hover { filter: brightness(1.15); }
 
 dialog { border-color: var(--edge); color: var(--paper); background: var(--panel); }
 

@@ -1,11 +1,14 @@
 import icons { Icon }
 import widgets/dialog
+import widgets/toasts
 import widgets/tooltips
 import ./calendar
 import ./keyboard
+import ./session
 import ./views/apprentice { Apprentice }
 import ./views/board { Board }
 import ./views/families { Families }
+import ./views/finale { Finale }
 import ./views/glyph { Lettering }
 import ./views/picker { Picker }
 import ./views/tools { Tools }
@@ -26,12 +29,17 @@ view Page() {
       <Apprentice/>
       <div class="stage"><Board/></div>
       <div class="desk">
-        <Picker/>
-        <Tools/>
+        if session.is_solved {
+          <Finale/>
+        } else {
+          <Picker/>
+          <Tools/>
+        }
       </div>
     </main>
     <Families height={calendar.weekday.showing}/>
     <dialog.ConfirmDialog/>
+    <toasts.ToastList/>
     <tooltips.Tooltips/>
   </div>
 }

@@ -2,7 +2,9 @@
 import ./rules/alphabet { Letter, spell }
 import ./rules/game { Game }
 import ./rules/grid { Slot }
+import ./rules/height { body_part }
 import ./rules/review
+import ./rules/week { Weekday }
 
 // Gives "A", "A or H", "A, H or M" and so on.
 pub fn either(letters: [Letter]) -> Text {
@@ -36,3 +38,24 @@ pub fn describe_slot(game: Game, slot: Slot) -> Text {
 }
 
 fn entered(game: Game, squares: [Int]) -> Text { spell(squares.filter_map(it => game.entries[it])) }
+
+pub fn describe_win(game: Game, weekday: Weekday) -> Text {
+  lifts = if game.lifted.is_empty() {
+    "no lifts"
+  } else {
+    game.lifted.size.with_noun("lift", "lifts")
+  }
+
+  "{game.puzzle.grid.slots.size} words restored from the {body_part(weekday.showing)} up, with {lifts}."
+}
+
+// The grid in emoji, which shows where the lifts went and none of the letters.
+pub fn picture(game: Game) -> Text {
+  grid = game.puzzle.grid
+  var rows = List.filled(grid.side, List.filled(grid.side, "⬛"))
+  for square, place in grid.places {
+    rows[place.row][place.column] = if game.lifted.has(square) { "✨" } else { "👣" }
+  }
+
+  rows.map(row => row.join("")).join("\n")
+}

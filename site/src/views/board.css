@@ -103,7 +103,7 @@ svg {
 }
 
 .solved .square:focus-visible { outline-color: var(--gold); }
-.solved .mist { top: -1px; height: 0; overflow: hidden; transition-delay: var(--wave); }
+.solved .mist { top: -2px; height: 0; overflow: hidden; transition-delay: var(--wave); }
 .solved .entry { stroke: var(--ink); transition: stroke 0.6s var(--wave); }
 .solved { box-shadow: 0 0 70px -10px #ffcf5c66; transition: box-shadow 1.5s; }
 

@@ -11,7 +11,7 @@ pub view Tools() {
 
   left = session.game.lifts_left()
 
-  <div class="tools">
+  <div class="actions">
     <button
       class="gold lift"
       aria-label="Lift the spell, {left} left"
@@ -29,17 +29,21 @@ pub view Tools() {
       </span>
     </button>
     <button on.click={@is_book_open = true}><Icon name={icons.book_open}/>"Word list"</button>
-    <button
-      class="icon"
-      aria-label="Rub out every letter"
-      data-tip="Rub out every letter"
-      disabled={session.game.entries.all(it => it is none)}
-      on.click={await ask_to_rub_out()}
-    >
-      <Icon name={icons.eraser}/>
-    </button>
+    <RubOut/>
     if @is_book_open { <WordBook on.close={@is_book_open = false}/> }
   </div>
+}
+
+pub view RubOut() {
+  <button
+    class="icon"
+    aria-label="Rub out every letter"
+    data-tip="Rub out every letter"
+    disabled={session.game.entries.all(it => it is none)}
+    on.click={await ask_to_rub_out()}
+  >
+    <Icon name={icons.eraser}/>
+  </button>
 }
 
 fn ask_to_rub_out() {
