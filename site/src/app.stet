@@ -10,20 +10,14 @@ import ./views/board { Board }
 import ./views/families { Families }
 import ./views/finale { Finale }
 import ./views/glyph { Lettering }
+import ./views/help { Help }
 import ./views/picker { Picker }
 import ./views/tools { Tools }
 import ./views/week_strip { WeekStrip }
 
 view Page() {
   <div class="page dark" on.keydown={keyboard.press(event)}>
-    <header>
-      <h1><Lettering text="ONLY THE FEET SHOW" height={5}/></h1>
-      if calendar.date.monday() != calendar.today.monday() {
-        <a class="button ghost" href="?day={calendar.today}" aria-label="Back to today">
-          <Icon name={icons.calendar}/><span class="wide-only">"Back to today"</span>
-        </a>
-      }
-    </header>
+    <Masthead/>
     <WeekStrip/>
     <main>
       <Apprentice/>
@@ -42,4 +36,21 @@ view Page() {
     <toasts.ToastList/>
     <tooltips.Tooltips/>
   </div>
+}
+
+view Masthead() {
+  var is_help_open = false
+
+  <header>
+    <h1><Lettering text="ONLY THE FEET SHOW" height={5}/></h1>
+    if calendar.date.monday() != calendar.today.monday() {
+      <a class="button ghost" href="?day={calendar.today}" aria-label="Back to today">
+        <Icon name={icons.calendar}/><span class="wide-only">"Back to today"</span>
+      </a>
+    }
+    <button class="ghost" aria-label="How to play" on.click={@is_help_open = true}>
+      <Icon name={icons.circle_question_mark}/><span class="wide-only">"How to play"</span>
+    </button>
+    if @is_help_open { <Help on.close={@is_help_open = false}/> }
+  </header>
 }

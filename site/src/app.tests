@@ -1,4 +1,5 @@
 import test_tabs { css, open_tab }
+import ./player { board, type_keys }
 
 with test_tabs
 
@@ -25,4 +26,14 @@ test "the alphabet is shown in the day's families" {
 
   expect names == ["GOU", "ITY", "BD", "EL", "FP", "HM"]
   expect tab.count(css(".families section:last-child li")) == 12
+}
+
+test "the help takes no letters, and typing goes on once it's closed" {
+  tab = open_tab("/")
+  tab.click("How to play")
+  expect tab.has_text(css("dialog"), "B and D have the same feet")
+  type_keys(tab, "D")
+  tab.press("escape")
+  type_keys(tab, "B")
+  expect board(tab) == "B............."
 }

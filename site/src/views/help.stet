@@ -1,0 +1,36 @@
+import ./glyph { Lettering }
+import ./popup { Popup }
+
+const ankles = 5
+
+pub view Help(on.close) {
+  <Popup title="How to play" on.close={on.close()}>
+    <p>"Put a letter on every scrap, so that each row and column is a word from the word list."</p>
+    <figure>
+      <div><Lettering text="WEB" height={ankles}/><Lettering text="WED" height={ankles}/></div>
+      <figcaption>"B and D have the same feet, so a row could be either of these."</figcaption>
+    </figure>
+    <figure>
+      <div><Lettering text="BOX" height={ankles}/><Lettering text="DOX" height={ankles}/></div>
+      <figcaption>
+        "But only one of them makes a listed word in the column that crosses it."
+      </figcaption>
+    </figure>
+    <ul>
+      <li>
+        <strong>"There’s only one answer. "</strong>
+        "Where two would fit, a square shows more of its letter."
+      </li>
+      <li>
+        <strong>"You can lift the spell three times. "</strong>
+        "A lift goes to the square with the most letters still possible, passing over any that "
+        "you have right."
+      </li>
+      <li><strong>"Less shows each day, "</strong>"from Monday’s shins to Sunday’s soles."</li>
+    </ul>
+    <p class="keys">
+      "Type letters, or pick them from the columns. The arrow keys move, "
+      <kbd>"Space"</kbd>" or a second click turns, and "<kbd>"Enter"</kbd>" goes to the next word."
+    </p>
+  </Popup>
+}
