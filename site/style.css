@@ -36,9 +36,11 @@ body {
 }
 
 .actions > .gold { border-color: transparent; color: var(--ink); background: var(--gold); font-weight: 600; }
-.actions > :is(button:enabled, a):hover { filter: brightness(1.15); }
+.actions > :is(button:enabled, a):hover { filter: brightness(1.07); }
 
 dialog { border-color: var(--edge); color: var(--paper); background: var(--panel); }
+
+input[type="search"] { background-color: var(--night); }
 
 .panel {
   padding: 0.75rem;

@@ -10,7 +10,8 @@
 }
 
 header { display: flex; align-items: center; gap: 0.5rem; }
-h1 { flex: 1; margin: 0; font-size: clamp(1.1rem, 5.4vw, 2.6rem); }
+h1 { flex: 1; margin: 0; font-size: min((100vw - 23rem) / 14, 2.6rem); }
+header .ghost { color: var(--haze); }
 
 main {
   display: grid;
@@ -25,5 +26,10 @@ main {
 @media (max-width: 46rem) {
   .page { gap: 0.7rem; max-width: 32rem; padding: 0.6rem 0.75rem 2rem; }
   main { grid-template-columns: minmax(0, 1fr); gap: 0.6rem; }
-  .stage { grid-area: auto; }
+  header { gap: 0; }
+  h1 { font-size: min((100vw - 8rem) / 14, 1.6rem); }
+  .label { display: none; }
+
+  /* The board leaves room for the picker on the same screen. */
+  .stage { grid-area: auto; justify-self: center; width: min(100%, max(17rem, 100svh - 28rem)); }
 }

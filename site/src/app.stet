@@ -45,11 +45,11 @@ view Masthead() {
     <h1><Lettering text="ONLY THE FEET SHOW" height={5}/></h1>
     if calendar.date.monday() != calendar.today.monday() {
       <a class="button ghost" href="?day={calendar.today}" aria-label="Back to today">
-        <Icon name={icons.calendar}/><span class="wide-only">"Back to today"</span>
+        <Icon name={icons.calendar}/><span class="label">"Back to today"</span>
       </a>
     }
     <button class="ghost" aria-label="How to play" on.click={@is_help_open = true}>
-      <Icon name={icons.circle_question_mark}/><span class="wide-only">"How to play"</span>
+      <Icon name={icons.circle_question_mark}/><span class="label">"How to play"</span>
     </button>
     if @is_help_open { <Help on.close={@is_help_open = false}/> }
   </header>

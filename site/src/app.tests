@@ -37,3 +37,20 @@ test "the help takes no letters, and typing goes on once it's closed" {
   type_keys(tab, "B")
   expect board(tab) == "B............."
 }
+
+test "the largest board fits a narrow window, on one screen with its picker" {
+  set_time_limit(2m)
+  tab = open_tab("/?day=2027-02-28")
+  for width in [320, 390, 740] {
+    tab.resize(width, 660)
+    expect not tab.overflows_horizontally(css("html"))
+    (grid, picker) = (tab.bounding_box(css(".board")), tab.bounding_box(css(".picker")))
+    expect not grid.overlaps(picker) and picker.y + picker.height - grid.y < 660.0
+  }
+}
+
+test "clicking and typing at random breaks nothing" {
+  set_time_limit(2m)
+  tab = open_tab("/")
+  tab.run_random_steps(80)
+}

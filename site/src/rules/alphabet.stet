@@ -50,7 +50,7 @@ table outline(letter: Letter) -> List<Line> {
   'K' => left_stem + lines([(12, 0), (12, 3), (4, 10), (12, 18)]) + lines([(0, 10), (4, 10)])
   'L' => left_stem + floor
   'M' => left_stem + right_stem + lines([(0, 18), (6, 8), (12, 18)])
-  'N' => left_stem + right_stem + lines([(0, 18), (12, 4)])
+  'N' => left_stem + right_stem + lines([(0, 16), (12, 4)])
   'O' => crescent + lines([(12, 4), (12, 14)])
   'P' => left_stem + head
   'Q' => crescent + lines([(12, 4), (12, 14)]) + lines([(7, 6), (13, 0)])

@@ -27,7 +27,8 @@ svg { flex: none; width: 5.6rem; overflow: visible; }
 
 .vanished > * {
   fill: transparent;
-  stroke: #9f8ddd77;
+  stroke: #9f8dddaa;
+  stroke-width: 1.3;
   stroke-dasharray: 2 3;
   transition: fill 1s 0.6s, stroke 1s 0.6s;
 }

@@ -10,5 +10,5 @@ figure div {
 }
 
 figcaption, .keys { margin: 0; color: var(--haze); font-size: 0.92rem; }
-ul { margin: 0; padding-left: 1.1rem; }
+ul { display: grid; gap: 0.4rem; margin: 0; padding-left: 1.1rem; }
 strong { color: var(--gold); }

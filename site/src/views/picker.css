@@ -50,3 +50,10 @@ h2 { margin: 0; font-size: 1.3rem; }
   --glyph-feet: var(--ink);
   background: var(--paper);
 }
+
+@media (max-width: 46rem) {
+  .picker { gap: 0.25rem; padding: 0.4rem 0.5rem 0.5rem; }
+  h2 { font-size: 1.05rem; }
+  .reels { --row: 2.05rem; }
+  .reel button { font-size: 1.45rem; }
+}
