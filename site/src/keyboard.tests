@@ -33,9 +33,8 @@ test "arrows turn, move, and stop at an edge" {
   expect squares_with(tab, "has-cursor") == [5]
 }
 
-test "Enter goes round the words in either direction" {
+test "Enter goes round the words in either direction, with no click first" {
   tab = open_tab("/")
-  tab.click(square(1))
   tab.press("shift+enter")
   expect squares_with(tab, "in-word") == [3, 7, 11]
   tab.press("enter")

@@ -33,7 +33,7 @@ pub fn describe_slot(game: Game, slot: Slot) -> Text {
   match review.judge(game, slot) {
     :plausible => "{entered(game, slot.squares)} is in the word list."
     :unlisted => "{entered(game, slot.squares)} isn’t in the word list."
-    else => "Pick a letter from each column."
+    else => "Type a word, or pick its letters."
   }
 }
 

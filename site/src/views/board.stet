@@ -36,6 +36,7 @@ view Square(square: Int) {
     class.unlisted={session.unlisted_slots.any(slot => slot.squares.has(square))}
     class.wrong-feet={review.has_wrong_feet(session.game, square)}
     aria-label={wording.describe_square(session.game, square)}
+    autofocus={square == 0}
     tabindex={if has_cursor { 0 } else { -1 }}
     style.grid-row={place.row + 1}
     style.grid-column={place.column + 1}

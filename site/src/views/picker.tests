@@ -20,7 +20,7 @@ test "each square of the current word offers its lookalikes" {
   tab = open_tab("/")
   expect reels(tab) == ["BD", "GOU", "A"]
   tab.click("Next word")
-  expect heading(tab) == ["4 Across", "Pick a letter from each column."]
+  expect heading(tab) == ["4 Across", "Type a word, or pick its letters."]
   expect reels(tab) == ["W", "A", "ITY", "ITY"]
   for _ in 0..3 { tab.click("Previous word") }
   expect heading(tab)[0] == "3 Down" and reels(tab) == ["A", "ITY", "EL"]

@@ -27,7 +27,7 @@ pub view WordBook(on.close) {
       "Only words with the feet of {session.slot.title()}"
     </label>
     <div class="pages" role="region" aria-label="Words" tabindex="0">
-      if @shown.is_empty() { <p>"None of the words starts with “{@start}”."</p> }
+      if @shown.is_empty() { <p>"None of these words starts with “{@start}”."</p> }
       for length in 3..=5 {
         group = @shown.filter(word => word.size == length)
         if group.is_empty() { continue }

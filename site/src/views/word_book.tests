@@ -12,7 +12,7 @@ test "the list can be searched, without typing on the board" {
   type_keys(tab, "fee")
   expect tab.texts(css(".words")) == ["FEE", "FEED FEEL FEES FEET", "FEEDS FEELS"]
   tab.type("Starts with", " qx")
-  expect tab.is_visible("None of the words starts with “QX”.")
+  expect tab.is_visible("None of these words starts with “QX”.")
   tab.click("Close")
   expect board(tab) == ".............." and tab.count(css(".pages")) == 0
 }
