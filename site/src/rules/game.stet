@@ -68,6 +68,11 @@ pub fn Game.lift(edit self) -> Int? {
     }
   }
 
+  // It rules out at least half of that square's wrong letters.
+  claim if result is some(square) {
+    2 * (@puzzle.options[square].size - 1) <= was.puzzle.options[square].size - 1
+  }
+
   if @lifts_left() == 0 { return none }
   square = try @most_doubtful_square()
   if @letters_possible(square) <= 1 { return none }
@@ -99,9 +104,9 @@ fn Game.most_doubtful_square(self) -> Int? {
 // A lift goes just far enough to rule out at least half of the wrong letters.
 fn Game.lifted_height(self, square: Int) -> Height {
   goal = (@puzzle.options[square].size + 1) / 2
-  for height in @puzzle.heights[square]..full_height {
+  for height in @puzzle.heights[square]..=full_height {
     if lookalikes_of(@puzzle.answer[square], height).size <= goal { return height }
   }
 
-  full_height
+  panic("a whole letter has no lookalikes")
 }
