@@ -26,6 +26,9 @@ test "the alphabet is shown in the day's families" {
 
   expect names == ["GOU", "ITY", "BD", "EL", "FP", "HM"]
   expect tab.count(css(".families section:last-child li")) == 12
+
+  tab.click("Sunday, Mar 7")
+  expect tab.name_of(css("{families}:first-child .lettering")) == "AHKMNRX"
 }
 
 test "the help takes no letters, and typing goes on once it's closed" {

@@ -46,3 +46,17 @@ test "it says how the word stands" {
   type_keys(tab, "R")
   expect heading(tab)[1] == "The R has the wrong feet."
 }
+
+test "each column marks as much of its letters as its square shows" {
+  tab = open_tab("/")
+  tab.click("Lift the spell, 3 left")
+  for index in 0..3 {
+    expect strokes_drawn(tab, ".reel:nth-child({index + 1}) button:last-child .feet")
+      == strokes_drawn(tab, "#square-{index} .scraps path")
+  }
+}
+
+fn strokes_drawn(tab: BrowserTab, selector: Str) -> List<Text> {
+  path = tab.attribute(css(selector), "d") else panic("nothing is drawn")
+  path.split('M').list().map(stroke => "{stroke}").sorted()
+}
