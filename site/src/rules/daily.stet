@@ -15,6 +15,10 @@ pub fn puzzle_for(date: time.Date) -> Puzzle {
   claim every height in result.heights { weekday_of(date).showing <= height <= waist }
   claim result.heights.sum(top_of) < (promised + 1) * result.heights.size
 
+  // Enough of its words can't be told from their own feet.
+  claim result.grid.slots.count(slot => result.candidates(slot).size > 1)
+    >= weekday_of(date).doubtful
+
   weekday = weekday_of(date)
   grid = Grid(weekday.shape)
   batch = Int(date.day_number()).floor_div(7).floor_mod(setter.batches)

@@ -1,3 +1,5 @@
+import codec
+import sha256
 import ./alphabet { Letter, feet, letters, spell }
 import ./strokes
 import ./word_list { Word, words }
@@ -8,15 +10,19 @@ fn drawing(letter: Letter, height: Height) -> List<Text> {
   feet(letter, height).map(stroke => strokes.path([stroke])).sorted()
 }
 
-// A plain model, which compares what's drawn, and goes a word at a time where the solver goes a
-// square at a time.
-fn count_fillings(puzzle: Puzzle) -> Int {
-  alike = List.filled_by(puzzle.answer.size, square => {
+// For each square, the letters that would be drawn just as its own is.
+fn drawn_alike(puzzle: Puzzle) -> List<List<Letter>> {
+  List.filled_by(puzzle.answer.size, square => {
     height = puzzle.heights[square]
     shown = drawing(puzzle.answer[square], height)
     letters.filter(letter => drawing(letter, height) == shown)
   })
+}
 
+// A plain model, which compares what's drawn, and goes a word at a time where the solver goes a
+// square at a time.
+fn count_fillings(puzzle: Puzzle) -> Int {
+  alike = drawn_alike(puzzle)
   var fillings: List<Map<Int, Letter>> = [Map()]
   for slot in puzzle.grid.slots.sorted_by(it => it.number) {
     var next = List<Map<Int, Letter>>()
@@ -43,15 +49,56 @@ test "a plain count finds one filling on each day of a fortnight" {
   expect count_fillings(puzzle_for(january(each(4..18)))) == 1
 }
 
-test "there's a puzzle for dates far in the past and the future" {
-  date = time.Date.parse(each("0001-01-01", "1969-12-31", "2028-02-29", "9999-12-31"))
-    else panic("it isn't a date")
-  expect puzzle_for(date).answer.size >= 14
+fn count_needing_crossings(puzzle: Puzzle) -> Int {
+  alike = drawn_alike(puzzle)
+  puzzle.grid.slots.count(slot => {
+    var fitting = words.filter(word => word.size == slot.squares.size)
+    for i, square in slot.squares { fitting.retain(word => alike[square].has(word[i])) }
+    fitting.size > 1
+  })
+}
+
+test "three words need their crossings on a Monday, and one more on each later day" {
+  set_time_limit(2m)
+  (monday, offset) = (each(4, 11, 18, 25), each(0..7))
+  expect count_needing_crossings(puzzle_for(january(monday + offset))) >= 3 + offset
+}
+
+// The answer's rows, and then each square's height.
+fn written(puzzle: Puzzle) -> Text {
+  var rows: List<List<Text>> = List.filled(puzzle.grid.side, List.filled(puzzle.grid.side, "#"))
+  for square, place in puzzle.grid.places {
+    rows[place.row][place.column] = spell([puzzle.answer[square]])
+  }
+
+  "{rows.map(row => row.join("")).join(" ")} {puzzle.heights.map(it => "{it}").join("")}"
+}
+
+fn puzzle_on(date: Str) -> Text {
+  written(puzzle_for(time.Date.parse(date) else panic("it isn't a date")))
+}
+
+// People have played and saved these puzzles. If either of the next two tests fails, the change has
+// given a date another puzzle, and would throw away its saved boards.
+test puzzle_on {
+  "2027-03-01" => "#BOA WAIT ABLE YES# 77777777777777"
+  "2027-03-02" => "AMP## DOE## OWNER ##ARE ##LAD 66666666666666666"
+  "2027-03-03" => "##CAB #BORE TRUCE AIRS# NET## 5555555555555555555"
+  "2027-03-04" => "ORB## AURA# FLAME #EVEN #SEND 44444444444444444444"
+  "2027-03-05" => "#CAMP #ALOE SNOOP HOUR# ENDS# 333333333333333333333"
+  "2027-03-06" => "###MAP ##MULL ##ONLY CHIC## RUSH## YET### 2228222222222222222222"
+  "2027-03-07" => "MOP### ONES## MUNCH# #SNOUT ##YOGA ###TEN 111111111111111111111111"
+  "0001-01-01" => "#YES MEAL EASY THE# 77777777777777"
+  "1969-12-31" => "##PLY #FREE GUEST USES# MEN## 5555555555555555555"
+  "2028-02-29" => "HAS## EGO## ROUND ##PEA ##STY 66666666666666666"
+  "9999-12-31" => "#PLUS #LARK TANGY ONCE# NEED# 333333333333333333333"
 }
 
 // Nothing proves that the search for a puzzle ends, so this tries every shape with every batch.
-test "every day of a year gets a puzzle of its own" {
+test "every day of a year gets a puzzle of its own, and the one that it has always had" {
   set_time_limit(5m)
-  dates = january(1).through(time.Date { year: 2028, month: 1, day: 6 })
-  expect Set.of(dates.map(date => puzzle_for(date).answer)).size == 53 * 7
+  puzzles = january(1).through(time.Date { year: 2028, month: 1, day: 6 }).map(puzzle_for)
+  expect Set.of(puzzles.map(it => it.answer)).size == 53 * 7
+  expect codec.hex(sha256.sha256(puzzles.map(written).join("\n")))
+    == "410101dde14201256477ec7353d3f8a27446e67ad75b3ff8033efe594b4887d8"
 }

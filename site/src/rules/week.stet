@@ -21,6 +21,9 @@ claim every earlier: Weekday {
   }
 }
 
+// Crossings are needed on every day, and for more words on a harder one.
+claim every weekday: Weekday { weekday.doubtful >= 3 + Int(weekday) }
+
 pub fn weekday_of(date: time.Date) -> Weekday { Weekday.all[date.weekday() - 1] }
 
 expect weekday_of(time.Date { year: 2027, month: 1, day: 4 }) == :monday

@@ -1,4 +1,4 @@
-import test_tabs { css, open_tab, wait }
+import test_tabs { css, open_blank_tab, open_tab, wait }
 import ../player { board, monday, remark, square, squares_with, type_keys }
 
 with test_tabs
@@ -56,4 +56,16 @@ test "midnight moves today, but leaves the puzzle open" {
 test "any address opens a puzzle" {
   tab = open_tab("/?day={each("soon", "2027-02-30", "0000-01-01", "0001-01-01", "9999-12-31")}")
   expect tab.count(css(".square")) >= 14 and tab.count(css(".day[aria-current]")) == 1
+}
+
+test "today is the player's own date, and a date's puzzle is the same everywhere" {
+  (zone, today) = each(("Pacific/Honolulu", "Sunday"), ("Pacific/Kiritimati", "Monday"))
+  tab = open_blank_tab()
+  tab.set_time_zone(zone)
+  tab.visit("/")
+  expect tab.name_of(css(".day[aria-current]")) == "{today}, Today"
+
+  tab.visit("/?day=2027-03-01")
+  type_keys(tab, monday)
+  expect tab.is_visible("The spell is broken")
 }
