@@ -1,7 +1,7 @@
 // A puzzle, and what the player has done to it.
-import ./alphabet { Letter }
+import ./alphabet { Letter, letters }
 import ./height { Height, full_height }
-import ./lookalikes { lookalikes_of }
+import ./lookalikes { look_alike, lookalikes_of }
 import ./puzzle { Puzzle }
 
 pub const lifts_allowed = 3
@@ -16,12 +16,16 @@ pub type Game {
   claim @lifted.size <= 3
 
 pub fn Game.new(take puzzle: Puzzle) -> Game {
+  claim identical(result.puzzle, old puzzle) and result.lifted.is_empty()
+  claim every entry in result.entries { entry is none }
+
   Game { entries: List.filled(puzzle.answer.size, none), puzzle, lifted: [] }
 }
 
 pub fn Game.enter(edit self, square: Int, entry: Letter?) {
   require 0 <= square < @entries.size
   claim @entries[square] == entry
+  claim every other, was in old @entries { other == square or @entries[other] == was }
   claim identical(@puzzle, old @puzzle) and @lifted == old @lifted
 
   @entries[square] = entry
@@ -44,21 +48,43 @@ fn Game.letters_possible(self, square: Int) -> Int {
   if @is_restored(square) { 1 } else { @puzzle.options[square].size }
 }
 
+// The claims count letters by these, which the code doesn't use.
+spec fn count_alike(letter: Letter, height: Height) -> Int {
+  letters.count(other => look_alike(letter, other, height))
+}
+
+spec fn Game.doubt(self, square: Int) -> Int {
+  letter = @puzzle.answer[square]
+  if @entries[square] == letter { 1 } else { count_alike(letter, @puzzle.heights[square]) }
+}
+
+spec fn halves_wrong_letters(letter: Letter, from: Height, to: Height) -> Bool {
+  2 * (count_alike(letter, to) - 1) <= count_alike(letter, from) - 1
+}
+
+// Whether `to` is the first height that rules out at least half of the wrong letters.
+spec fn is_one_lift(letter: Letter, from: Height, to: Height) -> Bool {
+  from <= to and halves_wrong_letters(letter, from, to) and every lower: Height {
+    if from <= lower < to { not halves_wrong_letters(letter, from, lower) }
+  }
+}
+
 // Lifts the spell on one square, and returns it. Returns none, and spends nothing, if the lifts
 // have run out or no square is in doubt.
 pub fn Game.lift(edit self) -> Int? {
   spec was = old self
   spec size = was.entries.size
   claim (result is none)
-    == (was.lifted.size == 3 or every square in 0..size { was.letters_possible(square) <= 1 })
+    == (was.lifted.size == 3 or every square in 0..size { was.doubt(square) <= 1 })
   claim if result is none { identical(self, was) }
   claim @entries == was.entries and @puzzle.answer == was.puzzle.answer
+  claim @puzzle.grid == was.puzzle.grid
 
   // A hint goes to the square with the most letters still possible.
   claim if result is some(square) {
     0 <= square < size
       and @lifted == was.lifted + [square]
-      and every other in 0..size { was.letters_possible(other) <= was.letters_possible(square) }
+      and every other in 0..size { was.doubt(other) <= was.doubt(square) }
   }
 
   // It's never wasted on a letter that's right already, and it leaves the other squares alone.
@@ -71,6 +97,19 @@ pub fn Game.lift(edit self) -> Int? {
   // It rules out at least half of that square's wrong letters.
   claim if result is some(square) {
     2 * (@puzzle.options[square].size - 1) <= was.puzzle.options[square].size - 1
+  }
+
+  // It always shows more, and stops as soon as it has ruled out that half.
+  claim if result is some(square) {
+    @puzzle.heights[square] > was.puzzle.heights[square]
+      and is_one_lift(@puzzle.answer[square], was.puzzle.heights[square], @puzzle.heights[square])
+  }
+
+  // A square is only lifted again if no other that's as doubtful is waiting for its first lift.
+  claim if result is some(square) and was.lifted.has(square) {
+    every other in 0..size {
+      was.doubt(other) < was.doubt(square) or was.lifted.has(other)
+    }
   }
 
   if @lifts_left() == 0 { return none }
@@ -103,6 +142,9 @@ fn Game.most_doubtful_square(self) -> Int? {
 
 // A lift goes just far enough to rule out at least half of the wrong letters.
 fn Game.lifted_height(self, square: Int) -> Height {
+  require 0 <= square < @entries.size
+  claim is_one_lift(@puzzle.answer[square], @puzzle.heights[square], result)
+
   goal = (@puzzle.options[square].size + 1) / 2
   for height in @puzzle.heights[square]..=full_height {
     if lookalikes_of(@puzzle.answer[square], height).size <= goal { return height }

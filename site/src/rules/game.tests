@@ -1,7 +1,7 @@
 import time
 import ./daily
 import ./alphabet { spell }
-import ./samples { typed, web_and_box }
+import ./samples { game_of, typed, web_and_box }
 
 fn options_of(game: Game) -> Text { game.puzzle.options.map(it => spell(it)).join(" ") }
 
@@ -23,6 +23,20 @@ test "a lift passes over a right letter, but not over a wrong one" {
   var right = typed(web_and_box(), "...O."), wrong = typed(web_and_box(), "...U.")
   expect right.lift() == 1
   expect wrong.lift() == 3
+}
+
+test "a tie goes to the smaller lift, and I and T need the whole letter" {
+  // The I and the E each need one notch, but the I has more lookalikes.
+  var game = game_of(".....", "VIXEN", 7)
+  expect game.lift() == 1
+  expect options_of(game) == "V IT X EL N"
+  expect game.lift() == 3
+  expect game.lift() == 1
+  expect game.puzzle.heights == [7, 10, 7, 8, 7]
+
+  // Neither has been lifted, and the E loses the Z two notches up, long before the I loses the Y.
+  var soles = typed(game_of(".....", "VIXEN", 1), "V.X.N")
+  expect soles.lift() == 3
 }
 
 test "no lift is spent if the feet already settle every square that's left" {

@@ -1,13 +1,16 @@
 import ./alphabet
 import ./game { Game }
 import ./grid { Grid }
+import ./height { Height }
 import ./puzzle { cast_spell }
 import ./word_list { word_of }
 
-// WEB across and BOX down, with only their soles showing, but for the toes of the X.
-pub fn web_and_box() -> Game {
-  Game(cast_spell(Grid("... ##. ##."), word_of("WEBOX"), 1) else panic("it isn't a crossword"))
+pub fn game_of(picture: Str, answer: Str, showing: Height) -> Game {
+  Game(cast_spell(Grid(picture), word_of(answer), showing) else panic("it isn't a crossword"))
 }
+
+// WEB across and BOX down, with only their soles showing, but for the toes of the X.
+pub fn web_and_box() -> Game { game_of("... ##. ##.", "WEBOX", 1) }
 
 // Enters a letter in each square, or nothing where there's a dot.
 pub fn typed(take game: Game, text: Str) -> Game {
