@@ -14,6 +14,7 @@ pub type Game {
 }
   claim @entries.size == @puzzle.answer.size
   claim @lifted.size <= 3
+  claim every square in @lifted { 0 <= square < @entries.size }
 
 pub fn Game.new(take puzzle: Puzzle) -> Game {
   claim identical(result.puzzle, old puzzle) and result.lifted.is_empty()
@@ -27,6 +28,9 @@ pub fn Game.enter(edit self, square: Int, entry: Letter?) {
   claim @entries[square] == entry
   claim every other, was in old @entries { other == square or @entries[other] == was }
   claim identical(@puzzle, old @puzzle) and @lifted == old @lifted
+  claim every start: Puzzle {
+    if (old self).began_as(start) { @began_as(start) }
+  }
 
   @entries[square] = entry
 }
@@ -78,6 +82,10 @@ pub fn Game.lift(edit self) -> Int? {
     == (was.lifted.size == 3 or every square in 0..size { was.doubt(square) <= 1 })
   claim if result is none { identical(self, was) }
   claim @entries == was.entries and @puzzle.answer == was.puzzle.answer
+  claim every start: Puzzle {
+    if was.began_as(start) { @began_as(start) }
+  }
+
   claim @puzzle.grid == was.puzzle.grid
 
   // A hint goes to the square with the most letters still possible.
@@ -119,8 +127,42 @@ pub fn Game.lift(edit self) -> Int? {
   square
 }
 
-// Redoes a lift from a saved game, unless it couldn't have happened.
+// How much of a letter shows after some lifts.
+spec fn height_after(letter: Letter, from: Height, lifts: Int) -> Height {
+  if lifts <= 0 { return from }
+  before = height_after(letter, from, lifts - 1)
+  first_halving(letter, before, before)
+}
+
+spec fn first_halving(letter: Letter, from: Height, lowest: Height) -> Height {
+  decreases full_height - lowest
+  claim every to: Height {
+    if from <= lowest <= to and is_one_lift(letter, from, to) { result == to }
+  }
+
+  if lowest == full_height or halves_wrong_letters(letter, from, lowest) { return lowest }
+  first_halving(letter, from, lowest + 1)
+}
+
+// Whether this is a game of that puzzle, which shows no more and no less than its lifts paid for.
+pub spec fn Game.began_as(self, start: Puzzle) -> Bool {
+  @puzzle.grid == start.grid
+    and @puzzle.answer == start.answer
+    and every square, letter in start.answer {
+      @puzzle.heights[square]
+        == height_after(letter, start.heights[square], @lifted.count_of(square))
+    }
+}
+
+// Redoes a lift from a saved game, unless it's off the grid or one too many.
 pub fn Game.repeat_lift(edit self, square: Int) {
+  spec is_allowed = 0 <= square < old @entries.size and old @lifted.size < 3
+  claim @lifted == if is_allowed { old @lifted + [square] } else { old @lifted }
+  claim @entries == old @entries
+  claim every start: Puzzle {
+    if (old self).began_as(start) { @began_as(start) }
+  }
+
   if 0 <= square < @entries.size and @lifts_left() > 0 { @lift_at(square) }
 }
 

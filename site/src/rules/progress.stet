@@ -1,7 +1,7 @@
 // A game in the form that's saved. The puzzle itself isn't, since it can be made again from its
 // date.
 import json { Json }
-import ./alphabet { Letter, spell }
+import ./alphabet { Letter }
 import ./game { Game }
 import ./puzzle { Puzzle }
 
@@ -9,12 +9,23 @@ import ./puzzle { Puzzle }
 pub data Progress { fingerprint: Text, entries: Text, lifted: List<Int>, is_solved: Bool }
 Progress is Json
 
+spec fn Progress.letter_at(self, square: Int) -> Letter? {
+  if square < @entries.size { Letter.of(@entries[square]) } else { none }
+}
+
 pub fn progress_of(game: Game) -> Progress {
+  claim result.fingerprint == fingerprint_of(game.puzzle)
+  claim result.lifted == game.lifted and result.is_solved == game.is_solved()
+  claim every square, entry in game.entries { result.letter_at(square) == entry }
+
+  var entries = ""
+  for entry in game.entries {
+    entries.push(if entry is some(letter) { u8(letter) } else { '.' })
+  }
+
   Progress {
     fingerprint: fingerprint_of(game.puzzle),
-    entries: game.entries
-      .map(it => if it is some(letter) { spell([letter]) } else { "." })
-      .join(""),
+    entries,
     lifted: game.lifted,
     is_solved: game.is_solved(),
   }
@@ -22,6 +33,27 @@ pub fn progress_of(game: Game) -> Progress {
 
 // What was saved may have been edited by hand, so any part that makes no sense is left out.
 pub fn resume(take puzzle: Puzzle, saved: Progress?) -> Game {
+  spec start = old puzzle
+  spec is_own = saved is some(it) and it.fingerprint == fingerprint_of(start)
+
+  // No save can change the puzzle, or show more of it without spending lifts.
+  claim result.began_as(start)
+
+  // A save with another fingerprint leaves no trace.
+  claim if not is_own {
+    result.lifted.is_empty() and every entry in result.entries { entry is none }
+  }
+
+  // Each letter goes back in its square, and the first three lifts that are on the grid stay spent.
+  claim if is_own and saved is some(own) {
+    every square, entry in result.entries { entry == own.letter_at(square) }
+  }
+
+  claim if is_own and saved is some(own) {
+    on_grid = own.lifted.filter(square => 0 <= square < start.answer.size)
+    result.lifted == on_grid[..min(3, on_grid.size)]
+  }
+
   var game = Game(puzzle)
   progress = saved else return game
   if progress.fingerprint != fingerprint_of(game.puzzle) { return game }
@@ -32,6 +64,14 @@ pub fn resume(take puzzle: Puzzle, saved: Progress?) -> Game {
 
   for square in progress.lifted { game.repeat_lift(square) }
   game
+}
+
+// Every move is saved, and the game on the screen is resumed from that, so nothing may be lost.
+pub proof fn comes_back_as_saved(game: Game, start: Puzzle) {
+  require game.began_as(start)
+  claim if progress_of(game) returns saved and resume(start, saved) returns resumed {
+    resumed == game
+  }
 }
 
 // A change to the word list gives a date a new puzzle, which mustn't get the old one's letters.
