@@ -11,6 +11,9 @@ live diary = storage.slot("only-the-feet-show", Diary {})
 
 pub fn progress_on(date: time.Date) -> Progress? { @diary.value.days.get("{date}") }
 
+// A tab that was frozen may have missed another's moves, and mustn't save over them.
+pub fn catch_up() { @diary.read_again() }
+
 pub fn record(date: time.Date, progress: Progress) {
   @diary.change(it => it.days["{date}"] = copy progress)
 }

@@ -1,5 +1,5 @@
-import test_tabs { open_tab, wait }
-import ./player { board, square, squares_with, type_keys }
+import test_tabs { BrowserTab, open_tab, wait }
+import ./player { board, remark, square, squares_with, type_keys }
 
 with test_tabs
 
@@ -34,11 +34,77 @@ test "the game can be played when nothing can be saved" {
   expect board(tab) == "BOA..........."
 }
 
+test "if the storage fills up partway, moves aren't undone by the last save" {
+  tab = open_tab("/")
+  type_keys(tab, "B")
+  tab.set_storage_full(true)
+  tab.click("Lift the spell, 3 left")
+  type_keys(tab, "OA")
+  expect board(tab) == "BOA..........." and tab.is_enabled("Lift the spell, 2 left")
+}
+
 test "a save that can't be read gives a fresh board" {
   tab = open_tab("/")
   type_keys(tab, "BOA")
-  tab.store(:local, "only-the-feet-show", "[oops")
+  tab.store(:local, storage_key, "[oops")
   tab.reload()
   type_keys(tab, "D")
   expect board(tab) == "D............."
+}
+
+const storage_key = "only-the-feet-show"
+
+// Monday's board with three letters and two lifts, as the first release saved it.
+const mondays_save =
+  `{"fingerprint":"aae16604","entries":"BO...........S","lifted":[1,5],"is_solved":false}`
+
+fn diary_with(date: Str, save: Str) -> Text { `{"days":{"` + date + `":` + save + `}}` }
+
+test "a board that the first release saved still opens" {
+  tab = open_tab("/")
+  tab.store(:local, storage_key, diary_with("2027-03-01", mondays_save))
+  tab.reload()
+  expect board(tab) == "BO...........S" and squares_with(tab, "lifted") == [1, 5]
+}
+
+test "a date whose puzzle has changed starts afresh" {
+  tab = open_tab("/?day=2027-02-22")
+  tab.store(:local, storage_key, diary_with("2027-02-22", mondays_save))
+  tab.reload()
+  expect board(tab) == ".............." and tab.is_enabled("Lift the spell, 3 left")
+}
+
+// A tab that's frozen, or in the browser's back/forward cache, isn't told what another one saves.
+fn tab_that_missed(save: Str) -> BrowserTab {
+  tab = open_tab("/")
+  type_keys(tab, "B")
+  tab.click(square(3))
+  tab.store(:local, storage_key, diary_with("2027-03-01", save), is_heard: false)
+  tab
+}
+
+test "typing in a tab that missed some moves doesn't undo them" {
+  tab = tab_that_missed(mondays_save)
+  type_keys(tab, "W")
+  expect board(tab) == "BO.W.........S" and tab.is_enabled("Lift the spell, 1 left")
+}
+
+test "a tab that missed two lifts only has the third" {
+  tab = tab_that_missed(mondays_save)
+  tab.click("Lift the spell, 3 left")
+  expect squares_with(tab, "lifted") == [1, 5, 6] and tab.is_disabled("Lift the spell, 0 left")
+}
+
+test "a tab that missed all three lifts has none, and doesn't say to save one" {
+  tab = tab_that_missed(mondays_save.replace("[1,5]", "[1,5,6]"))
+  tab.click("Lift the spell, 3 left")
+  expect squares_with(tab, "lifted") == [1, 5, 6] and tab.is_disabled("Lift the spell, 0 left")
+  expect remark(tab) == "I’d know those feet anywhere. Only W stands like that."
+}
+
+test "rubbing out in a tab that missed some lifts doesn't give them back" {
+  tab = tab_that_missed(mondays_save)
+  tab.click("Rub out every letter")
+  tab.click("Rub out")
+  expect board(tab) == ".............." and tab.is_enabled("Lift the spell, 1 left")
 }

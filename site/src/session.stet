@@ -68,7 +68,7 @@ pub fn backspace() {
 pub fn delete() { enter(none) }
 
 pub fn rub_out() {
-  var next = copy @game
+  var next = latest_game()
   for square in 0..next.entries.size { next.enter(square, none) }
   save(next)
   move_to(Cursor {})
@@ -77,9 +77,9 @@ pub fn rub_out() {
 pub action lift() {
   skip if running
 
-  var next = copy @game
+  var next = latest_game()
   square = next.lift() else {
-    move_to(@cursor, news: remarks.nothing_to_lift)
+    if next.lifts_left() > 0 { move_to(@cursor, news: remarks.nothing_to_lift) }
     return
   }
 
@@ -104,11 +104,17 @@ fn move_to(next: Cursor, news: Text? = none) {
 }
 
 fn enter(entry: Letter?) {
-  if @is_solved { return }
+  var next = latest_game()
+  if next.is_solved() { return }
   move_to(@cursor)
-  var next = copy @game
   next.enter(@cursor.square, entry)
   save(next)
+}
+
+// Every move starts from this.
+fn latest_game() -> Game {
+  diary.catch_up()
+  @game
 }
 
 fn save(next: Game) { diary.record(calendar.date, progress_of(next)) }

@@ -14,7 +14,7 @@ spec fn Progress.letter_at(self, square: Int) -> Letter? {
 }
 
 pub fn progress_of(game: Game) -> Progress {
-  claim result.fingerprint == fingerprint_of(game.puzzle)
+  claim result.fingerprint == fingerprint_of(game.puzzle.answer)
   claim result.lifted == game.lifted and result.is_solved == game.is_solved()
   claim every square, entry in game.entries { result.letter_at(square) == entry }
 
@@ -24,7 +24,7 @@ pub fn progress_of(game: Game) -> Progress {
   }
 
   Progress {
-    fingerprint: fingerprint_of(game.puzzle),
+    fingerprint: fingerprint_of(game.puzzle.answer),
     entries,
     lifted: game.lifted,
     is_solved: game.is_solved(),
@@ -34,7 +34,7 @@ pub fn progress_of(game: Game) -> Progress {
 // What was saved may have been edited by hand, so any part that makes no sense is left out.
 pub fn resume(take puzzle: Puzzle, saved: Progress?) -> Game {
   spec start = old puzzle
-  spec is_own = saved is some(it) and it.fingerprint == fingerprint_of(start)
+  spec is_own = saved is some(it) and it.fingerprint == fingerprint_of(start.answer)
 
   // No save can change the puzzle, or show more of it without spending lifts.
   claim result.began_as(start)
@@ -56,7 +56,7 @@ pub fn resume(take puzzle: Puzzle, saved: Progress?) -> Game {
 
   var game = Game(puzzle)
   progress = saved else return game
-  if progress.fingerprint != fingerprint_of(game.puzzle) { return game }
+  if progress.fingerprint != fingerprint_of(game.puzzle.answer) { return game }
 
   for square in 0..min(progress.entries.size, game.entries.size) {
     game.enter(square, Letter.of(progress.entries[square]))
@@ -75,8 +75,8 @@ pub proof fn comes_back_as_saved(game: Game, start: Puzzle) {
 }
 
 // A change to the word list gives a date a new puzzle, which mustn't get the old one's letters.
-fn fingerprint_of(puzzle: Puzzle) -> Text {
+fn fingerprint_of(answer: [Letter]) -> Text {
   var hash = u32(0)
-  for letter in puzzle.answer { hash = (hash *% 31) +% u32(letter) }
+  for letter in answer { hash = (hash *% 31) +% u32(letter) }
   hash.hex(8)
 }

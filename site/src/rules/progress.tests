@@ -1,4 +1,6 @@
-import ./samples { typed, web_and_box }
+import ./alphabet { letters }
+import ./samples { game_of, typed, web_and_box }
+import ./word_list { word_of, words }
 
 type Square = Int where 0 <= it < 5
 type Move = enter(Square, Letter?) | lift
@@ -27,3 +29,37 @@ test "another puzzle's save is ignored" {
   other = Progress { ..progress_of(typed(web_and_box(), "WEB")), fingerprint: "0" }
   expect resume(web_and_box().puzzle, other) == web_and_box()
 }
+
+test "a save isn't put on a puzzle that starts the same way" {
+  var played = typed(web_and_box(), "WEBOX")
+  played.repeat_lift(1)
+  other = game_of("... ##. ##.", each("WEBEG", "WEBOW"), 1)
+  expect resume(other.puzzle, progress_of(played)) == other
+}
+
+const sunday = word_of("MOPONESMUNCHSNOUTYOGATEN")
+
+// Saved boards have these in them, so another way of working them out would throw those away.
+expect fingerprint_of(word_of("WEBOX")) == "04ea5c1d"
+expect fingerprint_of(sunday) == "960015ea"
+
+test "changing any letter of the largest answer, or swapping any two, gives a new fingerprint" {
+  var answers = Set.of([sunday])
+  for square in 0..sunday.size {
+    for letter in letters {
+      answers.add(sunday[..square] + [letter] + sunday[square + 1..])
+    }
+
+    for other in 0..square {
+      var swapped = copy sunday
+      swapped.swap(square, other)
+      answers.add(swapped)
+    }
+  }
+
+  var fingerprints = Set<Text>()
+  for answer in answers { fingerprints.add(fingerprint_of(answer)) }
+  expect fingerprints.size == answers.size
+}
+
+expect Set.of(words.map(word => fingerprint_of(word))).size == words.size
