@@ -3,6 +3,7 @@ import widgets/dialog
 import widgets/toasts
 import widgets/tooltips
 import ./calendar
+import ./diary
 import ./keyboard
 import ./session
 import ./views/apprentice { Apprentice }
@@ -14,6 +15,10 @@ import ./views/help { Help }
 import ./views/picker { Picker }
 import ./views/tools { Tools }
 import ./views/week_strip { WeekStrip }
+
+// Nothing is saved without a fresh look at the diary, and a board is only rubbed out after a yes.
+claim before diary.record(_, _) { diary.catch_up returned _ }
+claim before session.rub_out() { dialog.confirm returned true }
 
 view Page() {
   <div class="page dark" on.keydown={keyboard.press(event)}>
