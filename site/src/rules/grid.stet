@@ -49,6 +49,8 @@ spec fn is_run(squares: [Int], direction: Direction, places: [Place]) -> Bool {
 }
 
 spec fn has_every_run(slots: [Slot], places: [Place]) -> Bool {
+  opaque
+
   every squares: List<Int> {
     every direction: Direction {
       if is_run(squares, direction, places) {

@@ -3,7 +3,7 @@ import ./alphabet { Letter }
 import ./grid { Grid, Slot }
 import ./height { Height, full_height }
 import ./lookalikes { look_alike, lookalikes_of }
-import ./solver { Filling, fits }
+import ./solver { Filling, fits, picks_from, reads }
 import ./word_list { Word, words }
 
 // Each list has one item for each square. A square's options are the letters that it could be
@@ -44,6 +44,8 @@ pub fn cast_spell(grid: Grid, answer: Filling, showing: Height) -> Puzzle? {
   var heights = List.filled(answer.size, showing)
   var options = options_at(answer, showing)
   while solver.find_rival(answer, grid, options, words) is some(rival) {
+    invariant picks_from(answer, options)
+
     square = easiest_to_tell(answer, rival)
     heights[square] = telling_height(answer[square], rival[square], heights[square])
     options[square] = lookalikes_of(answer[square], heights[square])
@@ -53,6 +55,11 @@ pub fn cast_spell(grid: Grid, answer: Filling, showing: Height) -> Puzzle? {
 }
 
 pub fn is_crossword(filling: [Letter], grid: Grid) -> Bool {
+  claim result
+    == (filling.size == grid.places.size and every slot in grid.slots {
+      any word in words { reads(filling, slot.squares, word) }
+    })
+
   filling.size == grid.places.size
     and grid.slots.all(slot => words.has(slot.squares.map(square => filling[square])))
 }
