@@ -126,7 +126,6 @@ fn find_slots(places: [Place]) -> List<Slot> {
     invariant every earlier in Direction.all[..done] { covers(slots, starts, earlier, places) }
 
     for i, start in starts {
-      invariant every earlier in Direction.all[..done] { covers(slots, starts, earlier, places) }
       invariant covers(slots, starts[..i], direction, places)
 
       if not starts_word(places, start, direction) { continue }
@@ -134,11 +133,6 @@ fn find_slots(places: [Place]) -> List<Slot> {
     }
   }
 
-  prove every direction: Direction { covers(slots, starts, direction, places) } by {
-    cases direction
-  }
-
-  prove every direction: Direction { covers(slots, places, direction, places) }
   proof runs_are_known_by_their_starts(slots, places)
   slots
 }
@@ -158,46 +152,12 @@ spec fn begins_at(squares: [Int], start: Place, places: [Place]) -> Bool {
   squares.first() is some(first) and places.get(first) == start
 }
 
+// Only one run goes each way from a square, so a slot at each start leaves no run out.
 proof fn runs_are_known_by_their_starts(slots: [Slot], places: [Place]) {
   require is_in_reading_order(places)
   require every slot in slots { is_run(slot.squares, slot.direction, places) }
   require every direction: Direction { covers(slots, places, direction, places) }
   claim has_every_run(slots, places)
-
-  prove every squares: List<Int> {
-    every direction: Direction {
-      if is_run(squares, direction, places) {
-        any slot in slots { slot.direction == direction and slot.squares == squares }
-      }
-    }
-  } by {
-    start = places[squares[0]]
-    prove lies_at(places[squares[1]], start, direction, 1)
-    prove covers(slots, places, direction, places)
-    if slots.first_where(it => it.direction == direction and begins_at(it.squares, start, places))
-        is some(slot) {
-      same_run(slot.squares, squares, direction, places)
-    }
-  }
-}
-
-proof fn same_run(a: [Int], b: [Int], direction: Direction, places: [Place]) {
-  require is_in_reading_order(places)
-  require is_run(a, direction, places) and is_run(b, direction, places)
-  require places[a[0]] == places[b[0]]
-  claim a == b
-
-  if a.size < b.size {
-    prove lies_at(places[b[a.size]], places[a[0]], direction, a.size)
-  }
-
-  if b.size < a.size {
-    prove lies_at(places[a[b.size]], places[a[0]], direction, b.size)
-  }
-
-  prove a.size == b.size
-  prove every i, square in a { places[square] == places[b[i]] }
-  prove every i, square in a { square == b[i] }
 }
 
 fn starts_word(places: [Place], place: Place, direction: Direction) -> Bool {

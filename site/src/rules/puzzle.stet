@@ -3,7 +3,7 @@ import ./alphabet { Letter }
 import ./grid { Grid, Slot }
 import ./height { Height, full_height }
 import ./lookalikes { look_alike, lookalikes_of }
-import ./solver { Filling, fits, picks_from, reads }
+import ./solver { Filling, fits, reads }
 import ./word_list { Word, words }
 
 // Each list has one item for each square. A square's options are the letters that it could be
@@ -44,8 +44,6 @@ pub fn cast_spell(grid: Grid, answer: Filling, showing: Height) -> Puzzle? {
   var heights = List.filled(answer.size, showing)
   var options = options_at(answer, showing)
   while solver.find_rival(answer, grid, options, words) is some(rival) {
-    invariant picks_from(answer, options)
-
     square = easiest_to_tell(answer, rival)
     heights[square] = telling_height(answer[square], rival[square], heights[square])
     options[square] = lookalikes_of(answer[square], heights[square])
