@@ -120,6 +120,16 @@ pub fn Game.lift(edit self) -> Int? {
     }
   }
 
+  // Any other tie goes to the smallest lift.
+  claim if result is some(square) {
+    rise = @puzzle.heights[square] - was.puzzle.heights[square]
+    every other, from in was.puzzle.heights {
+      is_tied =
+        was.doubt(other) == was.doubt(square) and was.lifted.has(other) == was.lifted.has(square)
+      if is_tied { rise <= height_after(@puzzle.answer[other], from, 1) - from }
+    }
+  }
+
   if @lifts_left() == 0 { return none }
   square = try @most_doubtful_square()
   if @letters_possible(square) <= 1 { return none }
