@@ -1,5 +1,7 @@
 import test_tabs { css, open_tab }
 import ./player { board, type_keys }
+import ./rules/alphabet { Letter, feet }
+import ./rules/strokes { path }
 
 with test_tabs
 
@@ -29,6 +31,19 @@ test "the alphabet is shown in the day's families" {
 
   tab.click("Sunday, Mar 7")
   expect tab.name_of(css("{families}:first-child .lettering")) == "AHKMNRX"
+}
+
+test "the families and the days' names are marked up to their own day's height" {
+  tab = open_tab("/?day=2027-03-06")
+  for family in [("section:first-child", Letter('A')), ("section:last-child", Letter('Q'))] {
+    first = css(".families {family.0} li:first-child svg:first-child .feet")
+    expect tab.attribute(first, "d") == path(feet(family.1, 2))
+  }
+
+  for i, initial in "MTWTFSS".bytes {
+    first = css(".day:nth-child({i + 2}) .lettering svg:first-child .feet")
+    expect tab.attribute(first, "d") == path(feet(Letter(initial), 7 - i))
+  }
 }
 
 test "the help takes no letters, and typing goes on once it's closed" {

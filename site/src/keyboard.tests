@@ -61,7 +61,23 @@ test "wrong feet and unlisted words are marked, and keep the cursor in the word"
   tab = open_tab("/")
   type_keys(tab, "BOX")
   expect squares_with(tab, "wrong-feet") == [2] and squares_with(tab, "has-cursor") == [2]
+  expect tab.name_of(square(2)) == "Row 1, column 4: X, but has the feet of A"
   tab.click(square(0))
   type_keys(tab, "DOA")
   expect squares_with(tab, "wrong-feet").is_empty() and squares_with(tab, "unlisted") == [0, 1, 2]
+}
+
+test "an unlisted word is marked down as well as across" {
+  tab = open_tab("/")
+  type_keys(tab, "BOAWAITABLETES")
+  expect squares_with(tab, "unlisted") == [3, 7, 11, 12, 13]
+}
+
+test "typing runs on to a word that's full but wrong, before an empty one" {
+  tab = open_tab("/")
+  tab.click(square(3))
+  type_keys(tab, "WAIY")
+  tab.click(square(0))
+  type_keys(tab, "BOA")
+  expect squares_with(tab, "has-cursor") == [3]
 }

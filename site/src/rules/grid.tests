@@ -13,3 +13,8 @@ test "a block ends a word, and a lone square isn't one" {
   expect grid.slot_through(4, :down)?.number == 1
   expect grid.slot_through(4, :across) is none
 }
+
+test "Sunday's numbers, where an Across can start between two Downs" {
+  grid = Grid("...### ....## .....# #..... ##.... ###...")
+  expect grid.slots.map(it => it.number) == [1, 4, 6, 8, 10, 11, 1, 2, 3, 5, 7, 9]
+}

@@ -17,3 +17,10 @@ test "the apprentice follows a game from start to finish" {
   type_keys(tab, "Y")
   expect remark(tab).starts_with("You did it!")
 }
+
+test "a lifted square isn't said to rule out a second answer" {
+  tab = open_tab("/")
+  tab.click("Lift the spell, 3 left")
+  tab.click(square(1))
+  expect remark(tab) == "Those feet belong to O or U. It has to make a word in 1 Across too."
+}

@@ -51,6 +51,15 @@ test "rubbing out asks first, and doesn't give lifts back" {
   expect board(tab) == "D............." and tab.is_enabled("Lift the spell, 2 left")
 }
 
+test "the largest board can be won, and all of it rubbed out" {
+  tab = open_tab("/?day=2027-03-07")
+  type_keys(tab, "MOPONESMUNCHSNOUTYOGATEN")
+  expect tab.is_visible("12 words restored from the soles up, with no lifts.")
+  tab.click("Rub out every letter")
+  tab.click("Rub out")
+  expect board(tab) == ".".repeat(24)
+}
+
 test "going back while the question is open doesn't rub out another day" {
   tab = open_tab("/")
   type_keys(tab, "BOA")

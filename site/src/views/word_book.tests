@@ -23,4 +23,6 @@ test "it can be narrowed to the current word's feet" {
   tab.click("Word list")
   tab.click("Only words with the feet of 4 Across")
   expect tab.texts(css(".words")) == ["WAIT WATT"]
+  tab.type("Starts with", "wat")
+  expect tab.texts(css(".words")) == ["WATT"]
 }
