@@ -102,3 +102,8 @@ test "every day of a year gets a puzzle of its own, and the one that it has alwa
   expect codec.hex(sha256.sha256(puzzles.map(written).join("\n")))
     == "410101dde14201256477ec7353d3f8a27446e67ad75b3ff8033efe594b4887d8"
 }
+
+// Both of the other fillings have DOT for BOY, so once its B shows, the D of DILL needn't.
+test "a square shows nothing extra if another's extra height has settled its doubt" {
+  expect puzzle_on("2029-09-24") == "#SPA DILL ALOE BOY# 77777777777877"
+}
