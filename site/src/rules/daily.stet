@@ -15,6 +15,11 @@ pub fn puzzle_for(date: time.Date) -> Puzzle {
   claim every height in result.heights { weekday_of(date).showing <= height <= waist }
   claim result.heights.sum(top_of) < (promised + 1) * result.heights.size
 
+  // A square only shows extra height to rule out a second answer.
+  claim every square, height in result.heights {
+    height == weekday_of(date).showing or result.needs_height(square)
+  }
+
   // Enough of its words can't be told from their own feet.
   claim result.grid.slots.count(slot => result.candidates(slot).size > 1)
     >= weekday_of(date).doubtful

@@ -27,6 +27,15 @@ pub spec fn is_only_fit(answer: [Letter], grid: Grid, options: [List<Letter>]) -
   }
 }
 
+// Whether a second filling would fit if this square showed one notch less.
+pub spec fn Puzzle.needs_height(self, square: Int) -> Bool {
+  @heights[square] > 1 and any rival: Filling {
+    rival != @answer and is_crossword(rival, @grid) and every other, height in @heights {
+      look_alike(@answer[other], rival[other], if other == square { height - 1 } else { height })
+    }
+  }
+}
+
 // Hides the answer above `showing`, and then reveals extra height until no other filling fits.
 // Returns none if the answer isn't a crossword of listed words.
 pub fn cast_spell(grid: Grid, answer: Filling, showing: Height) -> Puzzle? {
