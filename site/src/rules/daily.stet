@@ -29,10 +29,14 @@ pub fn puzzle_for(date: time.Date) -> Puzzle {
   batch = Int(date.day_number()).floor_div(7).floor_mod(setter.batches)
   var rng = random.new(date.day_number())
   loop {
-    puzzle = cast_spell(grid, setter.fill(grid, batch, edit rng), weekday.showing)
+    var puzzle = cast_spell(grid, setter.fill(grid, batch, edit rng), weekday.showing)
       else panic("the setter used a word that isn't listed")
     if not shows_only_feet(puzzle.heights, weekday.showing) { continue }
-    if count_doubtful(puzzle) >= weekday.doubtful { return puzzle }
+    if count_doubtful(puzzle) < weekday.doubtful { continue }
+
+    // Doing this before those checks would give some dates another answer, and lose their saves.
+    puzzle.lower_toward(weekday.showing)
+    return puzzle
   }
 }
 

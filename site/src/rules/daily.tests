@@ -107,3 +107,12 @@ test "every day of a year gets a puzzle of its own, and the one that it has alwa
 test "a square shows nothing extra if another's extra height has settled its doubt" {
   expect puzzle_on("2029-09-24") == "#SPA DILL ALOE BOY# 77777777777877"
 }
+
+test "a square that needs some of its extra height keeps just that much" {
+  expect puzzle_on("2062-11-17") == "#BEEP #RATE RIGHT IDLE# BEER# 333333335333333338333"
+}
+
+// An earlier try for this date was thrown away, but would have passed with less extra height.
+test "taking height back doesn't change which answer a date gets" {
+  expect puzzle_on("2036-02-18").starts_with("#HIS MIST ONLY ODE#")
+}

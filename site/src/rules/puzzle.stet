@@ -1,7 +1,7 @@
 // A crossword under the spell. Every Puzzle has exactly one filling that fits what shows.
 import ./alphabet { Letter }
 import ./grid { Grid, Slot }
-import ./height { Height, full_height }
+import ./height { Height, full_height, top_of }
 import ./lookalikes { look_alike, lookalikes_of }
 import ./solver { Filling, fits, reads }
 import ./word_list { Word, words }
@@ -89,6 +89,66 @@ fn telling_height(a: Letter, b: Letter, from: Height) -> Height {
   }
 
   full_height
+}
+
+// A square that was raised for one rival may rule out an earlier one too. This takes back the
+// height that's no longer needed.
+pub fn Puzzle.lower_toward(edit self, showing: Height) {
+  require @heights.all(height => height >= showing)
+  claim @grid == old @grid and @answer == old @answer
+  claim every square, height in @heights { showing <= height <= (old @heights)[square] }
+  claim every square, height in @heights { height == showing or @needs_height(square) }
+  claim @heights.sum(top_of) <= (old @heights).sum(top_of)
+  claim every slot in @grid.slots { @candidates(slot).size >= (old self).candidates(slot).size }
+
+  for square in 0..@answer.size {
+    invariant every done in 0..square { @heights[done] == showing or @needs_height(done) }
+
+    while @heights[square] > showing {
+      invariant every done in 0..square { @heights[done] == showing or @needs_height(done) }
+
+      if not @lower(square) { break }
+    }
+  }
+
+  prove every square, letter in @answer {
+    every other: Letter {
+      if look_alike(letter, other, (old @heights)[square]) {
+        look_alike(letter, other, @heights[square])
+      }
+    }
+  }
+
+  prove every square, letters in old @options {
+    every letter in letters { @options[square].has(letter) }
+  }
+
+  prove every slot in @grid.slots {
+    @candidates(slot).size >= (old self).candidates(slot).size
+  } by {
+    solver.candidates_grow(slot.squares, old @options, @options, words)
+  }
+}
+
+// Hides one more notch of a square. Returns false, and leaves it, if a second filling would fit.
+fn Puzzle.lower(edit self, square: Int) -> Bool {
+  require 0 <= square < @heights.size and @heights[square] > 1
+  claim @grid == old @grid and @answer == old @answer
+  claim every other, was in old @heights {
+    @heights[other] == if result and other == square { was - 1 } else { was }
+  }
+
+  claim result or @needs_height(square)
+  claim every other in 0..@heights.size {
+    if (old self).needs_height(other) { @needs_height(other) }
+  }
+
+  var options = copy @options
+  options[square] = lookalikes_of(@answer[square], @heights[square] - 1)
+  if solver.find_rival(@answer, @grid, options, words) is not none { return false }
+  @heights[square] -= 1
+  @options = options
+  true
 }
 
 pub fn Puzzle.raise(edit self, square: Int, height: Height) {

@@ -26,11 +26,31 @@ pub spec fn reads(filling: [Letter], squares: [Int], word: [Letter]) -> Bool {
 pub fn candidates(squares: [Int], options: [List<Letter>], words: [Word]) -> List<Word> {
   require squares.all(square => 0 <= square < options.size)
   claim every word in result { words.has(word) and is_candidate(word, squares, options) }
+  claim result.size == words.count(word => is_candidate(word, squares, options))
   claim every word in words {
     if is_candidate(word, squares, options) { result.has(word) }
   }
 
   words.filter(word => is_candidate(word, squares, options))
+}
+
+// More options never leave fewer candidates.
+pub proof fn candidates_grow(
+  squares: [Int],
+  fewer: [List<Letter>],
+  more: [List<Letter>],
+  words: [Word],
+) {
+  require fewer.size == more.size and squares.all(square => 0 <= square < fewer.size)
+  require every square, letters in fewer {
+    every letter in letters { more[square].has(letter) }
+  }
+
+  claim candidates(squares, fewer, words).size <= candidates(squares, more, words).size
+
+  prove every word in words {
+    if is_candidate(word, squares, fewer) { is_candidate(word, squares, more) }
+  }
 }
 
 fn is_candidate(word: [Letter], squares: [Int], options: [List<Letter>]) -> Bool {
