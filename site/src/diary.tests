@@ -1,4 +1,4 @@
-import test_tabs { BrowserTab, open_tab, wait }
+import test_tabs { BrowserTab, TabStorageArea, open_tab, wait }
 import ./player { board, remark, square, squares_with, type_keys }
 
 with test_tabs
@@ -11,6 +11,19 @@ test "letters and lifts outlast a reload" {
   expect board(tab) == "BO............" and squares_with(tab, "lifted") == [5]
   expect tab.name_of(square(5)) == "Row 2, column 3: empty, with the feet of I or T"
   expect tab.is_enabled("Lift the spell, 2 left")
+}
+
+// A browser that's killed loses its latest writes, except those in the area :unsent.
+test "letters and lifts outlast a crash" {
+  tab = open_tab("/")
+  type_keys(tab, "BO")
+  tab.click("Lift the spell, 3 left")
+  for area in TabStorageArea.all.filter(it => it != :unsent) {
+    for key in tab.stored_keys(area) { tab.store(area, key, none, is_heard: false) }
+  }
+
+  tab.reload()
+  expect board(tab) == "BO............" and squares_with(tab, "lifted") == [5]
 }
 
 test "two tabs share one board and three lifts" {
