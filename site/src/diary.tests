@@ -59,7 +59,7 @@ test "if the storage fills up partway, moves aren't undone by the last save" {
 test "a save that can't be read gives a fresh board" {
   tab = open_tab("/")
   type_keys(tab, "BOA")
-  tab.store(:local, storage_key, "[oops")
+  tab.store(:unsent, storage_key, "[oops")
   tab.reload()
   type_keys(tab, "D")
   expect board(tab) == "D............."
@@ -80,9 +80,25 @@ test "a board that the first release saved still opens" {
   expect board(tab) == "BO...........S" and squares_with(tab, "lifted") == [1, 5]
 }
 
+test "the first release's board outlasts playing another day, and can be added to or rubbed out" {
+  tab = open_tab("/?day=2027-03-02")
+  tab.store(:local, storage_key, diary_with("2027-03-01", mondays_save), is_heard: false)
+  type_keys(tab, "A")
+  tab.click("Monday, Today")
+  tab.click(square(3))
+  type_keys(tab, "W")
+  tab.reload()
+  expect board(tab) == "BO.W.........S"
+
+  tab.click("Rub out every letter")
+  tab.click("Rub out")
+  tab.reload()
+  expect board(tab) == ".............." and squares_with(tab, "lifted") == [1, 5]
+}
+
 test "a date whose puzzle has changed starts afresh" {
   tab = open_tab("/?day=2027-02-22")
-  tab.store(:local, storage_key, diary_with("2027-02-22", mondays_save))
+  tab.store(:unsent, storage_key, diary_with("2027-02-22", mondays_save))
   tab.reload()
   expect board(tab) == ".............." and tab.is_enabled("Lift the spell, 3 left")
 }
@@ -92,7 +108,7 @@ fn tab_that_missed(save: Str) -> BrowserTab {
   tab = open_tab("/")
   type_keys(tab, "B")
   tab.click(square(3))
-  tab.store(:local, storage_key, diary_with("2027-03-01", save), is_heard: false)
+  tab.store(:unsent, storage_key, diary_with("2027-03-01", save), is_heard: false)
   tab
 }
 
