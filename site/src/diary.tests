@@ -96,6 +96,15 @@ test "the first release's board outlasts playing another day, and can be added t
   expect board(tab) == ".............." and squares_with(tab, "lifted") == [1, 5]
 }
 
+test "one day's damaged save doesn't lose another day" {
+  tab = open_tab("/?day=2027-03-02")
+  tab.store(:unsent, storage_key, diary_with("2027-03-01", mondays_save + `,"2027-03-02":{}`))
+  tab.reload()
+  type_keys(tab, "A")
+  tab.visit("/")
+  expect board(tab) == "BO...........S"
+}
+
 test "a date whose puzzle has changed starts afresh" {
   tab = open_tab("/?day=2027-02-22")
   tab.store(:unsent, storage_key, diary_with("2027-02-22", mondays_save))
