@@ -105,6 +105,43 @@ test "one day's damaged save doesn't lose another day" {
   expect board(tab) == "BO...........S"
 }
 
+test "whatever is in one day's save, in either area, the others are kept" (
+  is_from_first_release: Bool,
+  part: SavePart,
+  junk: Junk,
+) {
+  set_time_limit(2m)
+  damaged = mondays_save.replace(part.text, junk.json())
+  tab = open_tab("/?day=2027-02-22")
+  area: TabStorageArea = if is_from_first_release { :local } else { :unsent }
+  tab.store(area, storage_key, diary_with("2027-02-22", damaged + `,"2027-03-01":` + mondays_save))
+  tab.reload()
+  type_keys(tab, "A")
+  tab.click("Back to today")
+  expect board(tab) == "BO...........S" and tab.is_enabled("Lift the spell, 1 left")
+}
+
+table SavePart | text: Str {
+  whole        | mondays_save
+  fingerprint  | `"aae16604"`
+  entries      | `"BO...........S"`
+  lifted       | "[1,5]"
+  one_lift     | "5"
+  is_solved    | "false"
+}
+
+type Junk = null | number(Int) | text(Text) | list(List<Bool>) | object(Map<Text, Int>)
+
+fn Junk.json(self) -> Text {
+  match self {
+    :null => "null"
+    :number(value) => json.encode(value)
+    :text(value) => json.encode(value)
+    :list(value) => json.encode(value)
+    :object(value) => json.encode(value)
+  }
+}
+
 test "a date whose puzzle has changed starts afresh" {
   tab = open_tab("/?day=2027-02-22")
   tab.store(:unsent, storage_key, diary_with("2027-02-22", mondays_save))
