@@ -10,10 +10,10 @@ Diary is Json
 const diary_key = "only-the-feet-show"
 
 // This is the only area that keeps its latest writes if the browser is killed.
-live diary = storage.slot(diary_key, Diary {}, area: :unsent)
+live diary = storage.slot(diary_key, Diary {}, from_text: read_diary, area: :unsent)
 
 // The first release saved here. A day is read from it until that day is played again.
-live first_diary = storage.slot(diary_key, Diary {})
+live first_diary = storage.slot(diary_key, Diary {}, from_text: read_diary)
 
 pub fn progress_on(date: time.Date) -> Progress? {
   @diary.value.days.get("{date}") else @first_diary.value.days.get("{date}")
@@ -27,4 +27,19 @@ pub fn catch_up() {
 
 pub fn record(date: time.Date, progress: Progress) {
   @diary.change(it => it.days["{date}"] = copy progress)
+}
+
+fn read_diary(text: Str) -> Diary? {
+  json.decode_saved<Diary>(text) catch _ { return salvage(text) }
+}
+
+// A day that can't be read is left out, so that it doesn't take the others with it.
+fn salvage(text: Str) -> Diary? {
+  document = json.parse(text) catch _ { return none }
+  var days = Map<Text, Progress>()
+  for day in try document.at("days").as_object() {
+    if json.try_decode<Progress>(day.value.json()) is some(progress) { days[day.name] = progress }
+  }
+
+  Diary { days }
 }

@@ -98,27 +98,20 @@ test "the first release's board outlasts playing another day, and can be added t
 
 test "one day's damaged save doesn't lose another day" {
   tab = open_tab("/?day=2027-03-02")
-  tab.store(:unsent, storage_key, diary_with("2027-03-01", mondays_save + `,"2027-03-02":{}`))
+  damaged = `,"2027-03-02":` + each(`{}`, "null")
+  area: TabStorageArea = each(:unsent, :local)
+  tab.store(area, storage_key, diary_with("2027-03-01", mondays_save + damaged))
   tab.reload()
   type_keys(tab, "A")
   tab.visit("/")
   expect board(tab) == "BO...........S"
 }
 
-test "whatever is in one day's save, in either area, the others are kept" (
-  is_from_first_release: Bool,
-  part: SavePart,
-  junk: Junk,
-) {
-  set_time_limit(2m)
+test "whatever is in one day's save, the others are kept" (part: SavePart, junk: Junk) {
   damaged = mondays_save.replace(part.text, junk.json())
-  tab = open_tab("/?day=2027-02-22")
-  area: TabStorageArea = if is_from_first_release { :local } else { :unsent }
-  tab.store(area, storage_key, diary_with("2027-02-22", damaged + `,"2027-03-01":` + mondays_save))
-  tab.reload()
-  type_keys(tab, "A")
-  tab.click("Back to today")
-  expect board(tab) == "BO...........S" and tab.is_enabled("Lift the spell, 1 left")
+  text = diary_with("2027-02-22", damaged + `,"2027-03-01":` + mondays_save)
+  read_back = read_diary(text) else panic("every day was lost")
+  expect read_back.days.get("2027-03-01").map(it => json.encode(it)) == mondays_save
 }
 
 table SavePart | text: Str {
