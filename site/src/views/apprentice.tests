@@ -1,5 +1,5 @@
 import test_tabs { open_tab }
-import ../player { remark, square, type_keys }
+import ../player { monday, remark, square, type_keys }
 
 with test_tabs
 
@@ -23,4 +23,11 @@ test "a lifted square isn't said to rule out a second answer" {
   tab.click("Lift the spell, 3 left")
   tab.click(square(1))
   expect remark(tab) == "Those feet belong to O or U. It has to make a word in 1 Across too."
+}
+
+test "news of a lift gives way to a win in another tab" {
+  (tab, other) = (open_tab("/"), open_tab("/"))
+  tab.click("Lift the spell, 3 left")
+  type_keys(other, monday)
+  expect remark(tab).starts_with("You did it!")
 }
