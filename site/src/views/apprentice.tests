@@ -1,4 +1,4 @@
-import test_tabs { open_tab }
+import test_tabs { css, open_tab }
 import ../player { monday, remark, square, type_keys }
 
 with test_tabs
@@ -30,4 +30,25 @@ test "news of a lift gives way to a win in another tab" {
   tab.click("Lift the spell, 3 left")
   type_keys(other, monday)
   expect remark(tab).starts_with("You did it!")
+}
+
+type Move = letter | delete | rub_out | lift
+
+test "after any move in another tab, the apprentice speaks of the board as it is" {
+  (is_lift_refused, move) = (each(false, true), each(Move.all))
+  if is_lift_refused and move == :lift { return }  // That's refused too, so it isn't a move.
+  (tab, other) = (open_tab("/"), open_tab("/"))
+  type_keys(tab, if is_lift_refused { "BOAWAITABLEYE" } else { "B" })
+  tab.click(css(".lift"))
+  match move {
+    :letter => other.press("d")
+    :delete => other.press("delete")
+    :rub_out => for label in ["Rub out every letter", "Rub out"] { other.click(label) }
+    :lift => other.click(css(".lift"))
+  }
+
+  // Turning the cursor twice gets a fresh remark about the same place.
+  said = remark(tab)
+  for _ in 0..2 { tab.click(css(".square.has-cursor")) }
+  expect said == remark(tab)
 }
