@@ -1,5 +1,5 @@
 import test_tabs { BrowserTab, TabStorageArea, open_tab, wait }
-import ./player { board, remark, square, squares_with, type_keys }
+import ./player { board, monday, remark, square, squares_with, type_keys }
 
 with test_tabs
 
@@ -168,6 +168,12 @@ test "a tab that missed all three lifts has none, and doesn't say to save one" {
   tab.click("Lift the spell, 3 left")
   expect squares_with(tab, "lifted") == [1, 5, 6] and tab.is_disabled("Lift the spell, 0 left")
   expect remark(tab) == "I’d know those feet anywhere. Only W stands like that."
+}
+
+test "a tab that missed the win says so, and spends no lift" {
+  tab = tab_that_missed(mondays_save.replace("BO...........S", monday))
+  tab.click("Lift the spell, 3 left")
+  expect remark(tab).starts_with("You did it!") and squares_with(tab, "lifted") == [1, 5]
 }
 
 test "rubbing out in a tab that missed some lifts doesn't give them back" {

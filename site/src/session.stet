@@ -11,8 +11,11 @@ import ./rules/grid { Direction }
 import ./rules/progress { progress_of, resume }
 import ./rules/review { judge }
 
-// The part of a game that isn't saved. `news` says what came of a lift, until the next move.
-data Visit { date: time.Date, cursor: Cursor = Cursor {}, news: Text? = none }
+// The part of a game that isn't saved.
+data Visit { date: time.Date, cursor: Cursor = Cursor {}, news: News? = none }
+
+// What came of a lift. It's only said of the board that it was about, which any tab may change.
+data News { text: Text, about: Game }
 
 var last_visit = Visit { date: calendar.date }
 
@@ -27,10 +30,14 @@ live puzzle = daily.puzzle_for(calendar.date)
 
 pub live game = resume(@puzzle, diary.progress_on(calendar.date))
 pub live cursor = @visit.cursor
-pub live remark = @visit.news else remarks.about(@game, @cursor, calendar.weekday.showing)
 pub live is_solved = @game.is_solved()
 pub live slot = @cursor.slot(@puzzle.grid)
 pub live unlisted_slots = @puzzle.grid.slots.filter(it => judge(@game, it) == :unlisted)
+
+pub live remark = match @visit.news {
+  some(news) if news.about == @game => news.text
+  else => remarks.about(@game, @cursor, calendar.weekday.showing)
+}
 
 // Choosing the same square again switches between across and down.
 pub fn select(square: Int) {
@@ -79,12 +86,12 @@ pub action lift() {
 
   var next = latest_game()
   square = next.lift() else {
-    if next.lifts_left() > 0 { move_to(@cursor, news: remarks.nothing_to_lift) }
+    if next.lifts_left() > 0 and not next.is_solved() { move_to(@cursor, news: News { text: remarks.nothing_to_lift, about: next }) }
     return
   }
 
-  news = remarks.after_lift(@game.puzzle.options[square], next.puzzle.options[square])
-  move_to(Cursor { ..@cursor, square }, news: news)
+  text = remarks.after_lift(@game.puzzle.options[square], next.puzzle.options[square])
+  move_to(Cursor { ..@cursor, square }, news: News { text, about: next })
   save(next)
 
   // The mist takes this long to rise, and a double click mustn't spend two lifts.
@@ -99,7 +106,7 @@ fn leave_finished_word() {
   move_to(start_of(next))
 }
 
-fn move_to(next: Cursor, news: Text? = none) {
+fn move_to(next: Cursor, news: News? = none) {
   @last_visit = Visit { date: calendar.date, cursor: next, news }
 }
 
