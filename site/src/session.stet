@@ -86,7 +86,10 @@ pub action lift() {
 
   var next = latest_game()
   square = next.lift() else {
-    if next.lifts_left() > 0 and not next.is_solved() { move_to(@cursor, news: News { text: remarks.nothing_to_lift, about: next }) }
+    if next.lifts_left() > 0 and not next.is_solved() {
+      move_to(@cursor, news: News { text: remarks.nothing_to_lift, about: next })
+    }
+
     return
   }
 
