@@ -9,5 +9,5 @@ chmod +x "$wrapper"
 
 for flags in "--force-high-contrast --force-dark-mode" "--force-high-contrast"; do
   printf '#!/bin/sh\nexec "%s" %s "$@"\n' "${CHROME:-${CHROME_PATH:-chromium}}" "$flags" >"$wrapper"
-  CHROME=$wrapper stet test --browser --scripts site/src/views/ink.tests --only "show through"
+  CHROME=$wrapper stet test --browser --scripts site/src/views/ink.tests --only "stand out"
 done

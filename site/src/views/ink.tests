@@ -158,3 +158,32 @@ test "the alphabet's letters are gold up to the day's height, and violet above" 
     expect (Char(byte), wrong.first()) == (Char(byte), none)
   }
 }
+
+fn Picture.lightness(self, box: BoundingBox, across: F64, down: F64) -> Int {
+  (red, green, blue) = @color(box, across, down)
+  (2 * Int(red) + 7 * Int(green) + Int(blue)) / 10
+}
+
+// site/test/high_contrast.sh runs this in the high-contrast themes too.
+test "all the feet on the page stand out from what's behind them" {
+  browser_only()
+  set_time_limit(2m)
+  tab = open_day(1)
+  type_keys(tab, "B")
+  wait(1s)
+
+  // Each part of the page, its drawings, and how far down in one of them its letter stands.
+  for part in [
+    (".board", ".scraps", 0.88), (".reels", "svg", 0.93), (".families", "svg", 0.93),
+    ("nav", ".lettering svg", 0.93), ("h1", "svg", 0.93),
+  ] {
+    (selector, drawings, ground) = part
+    picture = photograph(tab, selector, "ink-contrast")
+    faint = tab.bounding_boxes(css("{selector} {drawings}")).count(box => {
+      row = List.filled_by(40, i => picture.lightness(box, 0.1 + F64(i) / 45.0, ground)).sorted()
+      row[39] - row[0] < 128
+    })
+
+    expect (selector, faint) == (selector, 0)
+  }
+}
