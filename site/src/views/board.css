@@ -8,6 +8,9 @@
   border-radius: 18px;
   background: #110d24;
   box-shadow: 0 20px 60px -20px #8b6be866;
+
+  /* A high-contrast theme would replace the paper, and not the ink. */
+  forced-color-adjust: none;
 }
 
 /* A square is 25 units tall, and its letter stands 22 units from the top. The hem leaves room for

@@ -26,6 +26,7 @@ h2 { margin: 0; font-size: 1.3rem; }
   border: 1px solid transparent;
   border-radius: 12px;
   background: var(--night);
+  forced-color-adjust: none;
 }
 
 .reel.has-cursor { border-color: var(--gold); }
