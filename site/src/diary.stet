@@ -5,7 +5,7 @@ import time
 import ./rules/progress { Progress }
 
 data Diary { days: Map<Text, Progress> = Map() }
-Diary is Json
+Diary is Json { is_saved = true }
 
 const diary_key = "only-the-feet-show"
 
@@ -29,16 +29,17 @@ pub fn record(date: time.Date, progress: Progress) {
   @diary.change(it => it.days["{date}"] = copy progress)
 }
 
-fn read_diary(text: Str) -> Diary? {
-  json.decode_saved<Diary>(text) catch _ { return salvage(text) }
-}
+fn read_diary(text: Str) -> Diary? { json.try_decode<Diary>(text) else salvage(text) }
+
+data DamagedDiary { days: Map<Text, json.RawJson> }
+DamagedDiary is Json
 
 // A day that can't be read is left out, so that it doesn't take the others with it.
 fn salvage(text: Str) -> Diary? {
-  document = json.parse(text) catch _ { return none }
+  damaged = try json.try_decode<DamagedDiary>(text)
   var days = Map<Text, Progress>()
-  for day in try document.at("days").as_object() {
-    if json.try_decode<Progress>(day.value.json()) is some(progress) { days[day.name] = progress }
+  for date, saved in damaged.days {
+    if json.try_decode<Progress>(saved.text()) is some(progress) { days[date] = progress }
   }
 
   Diary { days }
