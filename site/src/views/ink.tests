@@ -22,6 +22,11 @@ fn pixel(position: F64) -> Int {
 
 fn photograph(tab: BrowserTab, selector: Str, name: Str) -> Picture {
   tab.screenshot(name)
+  cut_out(tab, selector, name)
+}
+
+// Reads part of a screenshot that has already been taken.
+fn cut_out(tab: BrowserTab, selector: Str, name: Str) -> Picture {
   box = tab.bounding_box(css(selector))
   (left, top, width) = (pixel(box.x), pixel(box.y), pixel(box.width))
   Picture { left, top, width, bytes: Screenshots.crop(name, left, top, width, pixel(box.height)) }
@@ -171,6 +176,7 @@ test "all the feet on the page stand out from what's behind them" {
   tab = open_day(1)
   type_keys(tab, "B")
   wait(1s)
+  tab.screenshot("ink-contrast")
 
   // Each part of the page, its drawings, and how far down in one of them its letter stands.
   for part in [
@@ -178,7 +184,7 @@ test "all the feet on the page stand out from what's behind them" {
     ("nav", ".lettering svg", 0.93), ("h1", "svg", 0.93),
   ] {
     (selector, drawings, ground) = part
-    picture = photograph(tab, selector, "ink-contrast")
+    picture = cut_out(tab, selector, "ink-contrast")
     faint = tab.bounding_boxes(css("{selector} {drawings}")).count(box => {
       row = List.filled_by(40, i => picture.lightness(box, 0.1 + F64(i) / 45.0, ground)).sorted()
       row[39] - row[0] < 128
