@@ -1,5 +1,5 @@
 import test_tabs { BrowserTab, TabStorageArea, open_tab, wait }
-import ./player { board, monday, remark, square, squares_with, type_keys }
+import ./player { board, lifts, monday, remark, square, squares_with, type_keys }
 
 with test_tabs
 
@@ -80,6 +80,19 @@ test "a board that the first release saved still opens" {
   expect board(tab) == "BO...........S" and squares_with(tab, "lifted") == [1, 5]
 }
 
+test "lifts that were saved without heights keep theirs, through later moves too" {
+  tab = open_tab("/?day=2027-03-04")
+  save =
+    `{"fingerprint":"89ad8e53","entries":"....................","lifted":[16,0],"is_solved":false}`
+  tab.store(each(:unsent, :local), storage_key, diary_with("2027-03-04", save))
+  for typed in ["", "ORB"] {
+    type_keys(tab, typed)
+    tab.reload()
+    expect lifts(tab) == ["Row 1, column 1: shins", "Row 5, column 2: ankles"]
+    expect tab.is_enabled("Lift the spell, 1 left")
+  }
+}
+
 test "the first release's board outlasts playing another day, and can be added to or rubbed out" {
   tab = open_tab("/?day=2027-03-02")
   tab.store(:local, storage_key, diary_with("2027-03-01", mondays_save), is_heard: false)
@@ -107,19 +120,23 @@ test "one day's damaged save doesn't lose another day" {
   expect board(tab) == "BO...........S"
 }
 
+const save_with_heights = mondays_save.replace("[1,5]", `[1,5],"heights":[8,8]`)
+
 test "whatever is in one day's save, the others are kept" (part: SavePart, junk: Junk) {
-  damaged = mondays_save.replace(part.text, junk.json())
-  text = diary_with("2027-02-22", damaged + `,"2027-03-01":` + mondays_save)
+  damaged = save_with_heights.replace(part.text, junk.json())
+  text = diary_with("2027-02-22", damaged + `,"2027-03-01":` + save_with_heights)
   read_back = read_diary(text) else panic("every day was lost")
-  expect read_back.days.get("2027-03-01").map(it => json.encode(it)) == mondays_save
+  expect read_back.days.get("2027-03-01").map(it => json.encode(it)) == save_with_heights
 }
 
 table SavePart | text: Str {
-  whole        | mondays_save
+  whole        | save_with_heights
   fingerprint  | `"aae16604"`
   entries      | `"BO...........S"`
   lifted       | "[1,5]"
   one_lift     | "5"
+  heights      | "[8,8]"
+  each_height  | "8"
   is_solved    | "false"
 }
 

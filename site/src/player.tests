@@ -1,6 +1,7 @@
 // Helpers for the page tests.
 import test_tabs { BrowserTab, css }
-import ./rules/alphabet { letters, spell, strokes_of }
+import ./rules/alphabet { feet, letters, spell, strokes_of }
+import ./rules/height { body_part, full_height }
 import ./rules/strokes { path }
 
 // A test's clock starts on Monday, March 1, 2027, when the crossword is:
@@ -36,6 +37,22 @@ pub fn letter_drawn(tab: BrowserTab, target: Str) -> Text {
 pub fn squares_with(tab: BrowserTab, class: Str) -> List<Int> {
   all = List.filled_by(tab.count(css(".square")), index => index)
   all.filter(index => tab.count(css("#square-{index}.{class}")) == 1)
+}
+
+// Reads how much each lifted square shows from its drawing, in reading order.
+pub fn lifts(tab: BrowserTab) -> List<Text> {
+  squares_with(tab, "lifted").map(index => {
+    drawing = tab.attribute(css("#square-{index} .scraps path"), "d") else panic("nothing is drawn")
+    "{tab.name_of(square(index)).cut(':').0}: {part_drawn(drawing)}"
+  })
+}
+
+fn part_drawn(drawing: Str) -> Text {
+  for height in 1..=full_height {
+    if letters.any(letter => drawing == path(feet(letter, height))) { return body_part(height) }
+  }
+
+  panic("those are no letter's feet")
 }
 
 pub fn remark(tab: BrowserTab) -> Text { tab.texts(css(".remark"))[0] }

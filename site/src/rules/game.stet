@@ -133,12 +133,12 @@ pub fn Game.lift(edit self) -> Int? {
   if @lifts_left() == 0 { return none }
   square = try @most_doubtful_square()
   if @letters_possible(square) <= 1 { return none }
-  @lift_at(square)
+  @lift_at(square, @lifted_height(square))
   square
 }
 
-// How much of a letter shows after some lifts.
-spec fn height_after(letter: Letter, from: Height, lifts: Int) -> Height {
+// How much of a letter shows after some lifts that counted its lookalikes.
+pub spec fn height_after(letter: Letter, from: Height, lifts: Int) -> Height {
   if lifts <= 0 { return from }
   before = height_after(letter, from, lifts - 1)
   first_halving(letter, before, before)
@@ -154,18 +154,22 @@ spec fn first_halving(letter: Letter, from: Height, lowest: Height) -> Height {
   first_halving(letter, from, lowest + 1)
 }
 
-// Whether this is a game of that puzzle, which shows no more and no less than its lifts paid for.
+// Whether this is a game of that puzzle, in which only the squares that had a lift show more.
 pub spec fn Game.began_as(self, start: Puzzle) -> Bool {
   @puzzle.grid == start.grid
     and @puzzle.answer == start.answer
-    and every square, letter in start.answer {
-      @puzzle.heights[square]
-        == height_after(letter, start.heights[square], @lifted.count_of(square))
+    and every square, from in start.heights {
+      if @lifted.has(square) {
+        @puzzle.heights[square] >= from
+      } else {
+        @puzzle.heights[square] == from
+      }
     }
 }
 
-// Redoes a lift from a saved game, unless it's off the grid or one too many.
-pub fn Game.repeat_lift(edit self, square: Int) {
+// Redoes a lift from a saved game, unless it's off the grid or one too many. If the save has no
+// height that it could have reached, it counts lookalikes, as lifts did before heights were saved.
+pub fn Game.repeat_lift(edit self, square: Int, reached: Height?) {
   spec is_allowed = 0 <= square < old @entries.size and old @lifted.size < 3
   claim @lifted == if is_allowed { old @lifted + [square] } else { old @lifted }
   claim @entries == old @entries
@@ -173,13 +177,17 @@ pub fn Game.repeat_lift(edit self, square: Int) {
     if (old self).began_as(start) { @began_as(start) }
   }
 
-  if 0 <= square < @entries.size and @lifts_left() > 0 { @lift_at(square) }
+  if not 0 <= square < @entries.size or @lifts_left() == 0 { return }
+  match reached {
+    some(height) if height >= @puzzle.heights[square] => @lift_at(square, height)
+    else => @lift_at(square, @lifted_height(square))
+  }
 }
 
-fn Game.lift_at(edit self, square: Int) {
+fn Game.lift_at(edit self, square: Int, height: Height) {
   require @lifts_left() > 0
 
-  @puzzle.raise(square, @lifted_height(square))
+  @puzzle.raise(square, height)
   @lifted.push(square)
 }
 

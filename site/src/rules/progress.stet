@@ -2,11 +2,20 @@
 // date.
 import json { Json }
 import ./alphabet { Letter }
-import ./game { Game }
+import ./game { Game, height_after }
+import ./height { Height }
 import ./puzzle { Puzzle }
 
-// `entries` has a dot for each empty square.
-pub data Progress { fingerprint: Text, entries: Text, lifted: List<Int>, is_solved: Bool }
+// `entries` has a dot for each empty square. `heights` has how much now shows of each square in
+// `lifted`, and is empty in the saves of earlier versions.
+pub data Progress {
+  fingerprint: Text,
+  entries: Text,
+  lifted: List<Int>,
+  heights: List<Int> = [],
+  is_solved: Bool,
+}
+
 Progress is Json
 
 spec fn Progress.letter_at(self, square: Int) -> Letter? {
@@ -16,6 +25,8 @@ spec fn Progress.letter_at(self, square: Int) -> Letter? {
 pub fn progress_of(game: Game) -> Progress {
   claim result.fingerprint == fingerprint_of(game.puzzle.answer)
   claim result.lifted == game.lifted and result.is_solved == game.is_solved()
+  claim result.heights.size == game.lifted.size
+  claim every i, square in game.lifted { result.heights[i] == game.puzzle.heights[square] }
   claim every square, entry in game.entries { result.letter_at(square) == entry }
 
   var entries = ""
@@ -27,6 +38,7 @@ pub fn progress_of(game: Game) -> Progress {
     fingerprint: fingerprint_of(game.puzzle.answer),
     entries,
     lifted: game.lifted,
+    heights: game.lifted.map(square => Int(game.puzzle.heights[square])),
     is_solved: game.is_solved(),
   }
 }
@@ -36,7 +48,7 @@ pub fn resume(take puzzle: Puzzle, saved: Progress?) -> Game {
   spec start = old puzzle
   spec is_own = saved is some(it) and it.fingerprint == fingerprint_of(start.answer)
 
-  // No save can change the puzzle, or show more of it without spending lifts.
+  // No save can change the puzzle, or raise a square without spending a lift on it.
   claim result.began_as(start)
 
   // A save with another fingerprint leaves no trace.
@@ -54,6 +66,14 @@ pub fn resume(take puzzle: Puzzle, saved: Progress?) -> Game {
     result.lifted == on_grid[..min(3, on_grid.size)]
   }
 
+  // An earlier version's lifts all counted lookalikes, and come back as high as they were.
+  claim if is_own and saved is some(own) and own.heights.is_empty() {
+    every square, letter in start.answer {
+      result.puzzle.heights[square]
+        == height_after(letter, start.heights[square], result.lifted.count_of(square))
+    }
+  }
+
   var game = Game(puzzle)
   progress = saved else return game
   if progress.fingerprint != fingerprint_of(game.puzzle.answer) { return game }
@@ -62,9 +82,11 @@ pub fn resume(take puzzle: Puzzle, saved: Progress?) -> Game {
     game.enter(square, Letter.of(progress.entries[square]))
   }
 
-  for square in progress.lifted { game.repeat_lift(square) }
+  for i, square in progress.lifted { game.repeat_lift(square, progress.height_of_lift(i)) }
   game
 }
+
+fn Progress.height_of_lift(self, index: Int) -> Height? { Height.of(try @heights.get(index)) }
 
 // Every move is saved, and the game on the screen is resumed from that, so nothing may be lost.
 pub proof fn comes_back_as_saved(game: Game, start: Puzzle) {

@@ -25,6 +25,25 @@ test "a save that was edited by hand keeps the parts that make sense" {
   expect progress_of(game).entries == "W...X" and game.lifted == [1, 2, 3]
 }
 
+test "an edited height is kept if a lift could reach it, and raises no other square" {
+  (heights, reached): (List<Int>, Int) =
+    each(([9], 9), ([10, 10, 10, 10, 10], 10), ([3], 3), ([2], 7), ([11], 7), ([-1], 7), ([], 7))
+  fresh = game_of("... ##. ##.", "WEBOX", 3)
+  game = resume(fresh.puzzle, Progress { ..progress_of(fresh), lifted: [3], heights })
+  expect game.lifted == [3] and game.puzzle.heights.map(it => Int(it)) == [3, 3, 3, reached, 3]
+}
+
+test "a lift that's off the grid takes its height with it" {
+  fresh = web_and_box()
+  odd = Progress { ..progress_of(fresh), lifted: [5, 3], heights: [10, 4] }
+  expect resume(fresh.puzzle, odd).puzzle.heights == [1, 1, 1, 4, 2]
+}
+
+test "an earlier version's lifts come back as they were, though their squares are now right" {
+  earlier = Progress { ..progress_of(typed(web_and_box(), "WEBO.")), lifted: [3, 1, 3] }
+  expect resume(web_and_box().puzzle, earlier).puzzle.heights == [1, 3, 1, 8, 2]
+}
+
 test "another puzzle's save is ignored" {
   other = Progress { ..progress_of(typed(web_and_box(), "WEB")), fingerprint: "0" }
   expect resume(web_and_box().puzzle, other) == web_and_box()
@@ -32,7 +51,7 @@ test "another puzzle's save is ignored" {
 
 test "a save isn't put on a puzzle that starts the same way" {
   var played = typed(web_and_box(), "WEBOX")
-  played.repeat_lift(1)
+  played.repeat_lift(1, none)
   other = game_of("... ##. ##.", each("WEBEG", "WEBOW"), 1)
   expect resume(other.puzzle, progress_of(played)) == other
 }
