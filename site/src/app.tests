@@ -50,6 +50,7 @@ test "the help takes no letters, and typing goes on once it's closed" {
   tab = open_tab("/")
   tab.click("How to play")
   expect tab.has_text(css("dialog"), "B and D have the same feet")
+  expect tab.has_text(css("dialog"), "still possible, going by the listed words across and down")
   type_keys(tab, "D")
   tab.press("escape")
   type_keys(tab, "B")

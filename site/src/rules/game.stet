@@ -1,7 +1,8 @@
 // A puzzle, and what the player has done to it.
 import ./alphabet { Letter, letters }
+import ./doubt { counted, letters_to_count }
 import ./height { Height, full_height }
-import ./lookalikes { look_alike, lookalikes_of }
+import ./lookalikes { look_alike }
 import ./puzzle { Puzzle }
 
 pub const lifts_allowed = 3
@@ -43,33 +44,22 @@ pub fn Game.is_solved(self) -> Bool {
 
 pub fn Game.squares(self) -> List<Int> { List.filled_by(@entries.size, square => square) }
 
-fn Game.is_restored(self, square: Int) -> Bool { @entries[square] == @puzzle.answer[square] }
+pub fn Game.is_restored(self, square: Int) -> Bool { @entries[square] == @puzzle.answer[square] }
 
 pub fn Game.lifts_left(self) -> Int { lifts_allowed - @lifted.size }
 
-// A square could be any of its lookalikes, until the player has put its own letter back.
-fn Game.letters_possible(self, square: Int) -> Int {
-  if @is_restored(square) { 1 } else { @puzzle.options[square].size }
-}
-
 // The claims count letters by these, which the code doesn't use.
-spec fn count_alike(letter: Letter, height: Height) -> Int {
-  letters.count(other => look_alike(letter, other, height))
+spec fn Game.doubt(self, square: Int) -> Int { counted(self, square).size }
+
+spec fn halves_wrong_letters(letter: Letter, among: [Letter], to: Height) -> Bool {
+  2 * among.count(other => other != letter and look_alike(letter, other, to))
+    <= among.count(other => other != letter)
 }
 
-spec fn Game.doubt(self, square: Int) -> Int {
-  letter = @puzzle.answer[square]
-  if @entries[square] == letter { 1 } else { count_alike(letter, @puzzle.heights[square]) }
-}
-
-spec fn halves_wrong_letters(letter: Letter, from: Height, to: Height) -> Bool {
-  2 * (count_alike(letter, to) - 1) <= count_alike(letter, from) - 1
-}
-
-// Whether `to` is the first height that rules out at least half of the wrong letters.
-spec fn is_one_lift(letter: Letter, from: Height, to: Height) -> Bool {
-  from <= to and halves_wrong_letters(letter, from, to) and every lower: Height {
-    if from <= lower < to { not halves_wrong_letters(letter, from, lower) }
+// Whether `to` is the first height that rules out at least half of the wrong letters among these.
+spec fn is_one_lift(letter: Letter, among: [Letter], from: Height, to: Height) -> Bool {
+  from <= to and halves_wrong_letters(letter, among, to) and every lower: Height {
+    if from <= lower < to { not halves_wrong_letters(letter, among, lower) }
   }
 }
 
@@ -102,15 +92,15 @@ pub fn Game.lift(edit self) -> Int? {
     }
   }
 
-  // It rules out at least half of that square's wrong letters.
+  // It always shows more, and stops once it has ruled out half of that square's wrong letters.
   claim if result is some(square) {
-    2 * (@puzzle.options[square].size - 1) <= was.puzzle.options[square].size - 1
+    (from, to) = (was.puzzle.heights[square], @puzzle.heights[square])
+    from < to and is_one_lift(@puzzle.answer[square], counted(was, square), from, to)
   }
 
-  // It always shows more, and stops as soon as it has ruled out that half.
+  // The player always sees something for it: the square loses one of its lookalikes.
   claim if result is some(square) {
-    @puzzle.heights[square] > was.puzzle.heights[square]
-      and is_one_lift(@puzzle.answer[square], was.puzzle.heights[square], @puzzle.heights[square])
+    any letter in was.puzzle.options[square] { not @puzzle.options[square].has(letter) }
   }
 
   // A square is only lifted again if no other that's as doubtful is waiting for its first lift.
@@ -120,20 +110,22 @@ pub fn Game.lift(edit self) -> Int? {
     }
   }
 
-  // Any other tie goes to the smallest lift.
+  // Any other tie goes to the lift of fewest notches, and then to the first in reading order.
   claim if result is some(square) {
     rise = @puzzle.heights[square] - was.puzzle.heights[square]
     every other, from in was.puzzle.heights {
       is_tied =
         was.doubt(other) == was.doubt(square) and was.lifted.has(other) == was.lifted.has(square)
-      if is_tied { rise <= height_after(@puzzle.answer[other], from, 1) - from }
+      its_rise = first_halving(@puzzle.answer[other], counted(was, other), from) - from
+      if is_tied { rise < its_rise or (rise == its_rise and square <= other) }
     }
   }
 
   if @lifts_left() == 0 { return none }
-  square = try @most_doubtful_square()
-  if @letters_possible(square) <= 1 { return none }
-  @lift_at(square, @lifted_height(square))
+  doubts = letters_to_count(self)
+  square = try @most_doubtful_square(doubts)
+  if doubts[square].size <= 1 { return none }
+  @lift_at(square, @lifted_height(square, doubts[square]))
   square
 }
 
@@ -141,17 +133,17 @@ pub fn Game.lift(edit self) -> Int? {
 pub spec fn height_after(letter: Letter, from: Height, lifts: Int) -> Height {
   if lifts <= 0 { return from }
   before = height_after(letter, from, lifts - 1)
-  first_halving(letter, before, before)
+  first_halving(letter, letters.filter(other => look_alike(letter, other, before)), before)
 }
 
-spec fn first_halving(letter: Letter, from: Height, lowest: Height) -> Height {
-  decreases full_height - lowest
+spec fn first_halving(letter: Letter, among: [Letter], from: Height) -> Height {
+  decreases full_height - from
   claim every to: Height {
-    if from <= lowest <= to and is_one_lift(letter, from, to) { result == to }
+    if is_one_lift(letter, among, from, to) { result == to }
   }
 
-  if lowest == full_height or halves_wrong_letters(letter, from, lowest) { return lowest }
-  first_halving(letter, from, lowest + 1)
+  if from == full_height or halves_wrong_letters(letter, among, from) { return from }
+  first_halving(letter, among, from + 1)
 }
 
 // Whether this is a game of that puzzle, in which only the squares that had a lift show more.
@@ -180,7 +172,7 @@ pub fn Game.repeat_lift(edit self, square: Int, reached: Height?) {
   if not 0 <= square < @entries.size or @lifts_left() == 0 { return }
   match reached {
     some(height) if height >= @puzzle.heights[square] => @lift_at(square, height)
-    else => @lift_at(square, @lifted_height(square))
+    else => @lift_at(square, @lifted_height(square, @puzzle.options[square]))
   }
 }
 
@@ -191,23 +183,24 @@ fn Game.lift_at(edit self, square: Int, height: Height) {
   @lifted.push(square)
 }
 
-// A tie goes to a square that hasn't been lifted, and then to the one that needs the smallest lift.
-fn Game.most_doubtful_square(self) -> Int? {
-  most = try @squares().map(square => @letters_possible(square)).max()
-  tied = @squares().filter(square => @letters_possible(square) == most)
+// A tie goes to a square that hasn't been lifted, then to the smallest lift, and then to the first.
+fn Game.most_doubtful_square(self, doubts: [List<Letter>]) -> Int? {
+  most = try doubts.map(it => it.size).max()
+  tied = @squares().filter(square => doubts[square].size == most)
   tied.min_by(square => {
-    (@lifted.has(square), @lifted_height(square) - @puzzle.heights[square])
+    (@lifted.has(square), @lifted_height(square, doubts[square]) - @puzzle.heights[square], square)
   })
 }
 
-// A lift goes just far enough to rule out at least half of the wrong letters.
-fn Game.lifted_height(self, square: Int) -> Height {
+// A lift goes just far enough to rule out at least half of the wrong letters among these.
+fn Game.lifted_height(self, square: Int, among: [Letter]) -> Height {
   require 0 <= square < @entries.size
-  claim is_one_lift(@puzzle.answer[square], @puzzle.heights[square], result)
+  claim is_one_lift(@puzzle.answer[square], among, @puzzle.heights[square], result)
 
-  goal = (@puzzle.options[square].size + 1) / 2
+  letter = @puzzle.answer[square]
+  wrong = among.filter(other => other != letter)
   for height in @puzzle.heights[square]..=full_height {
-    if lookalikes_of(@puzzle.answer[square], height).size <= goal { return height }
+    if wrong.count(other => look_alike(letter, other, height)) <= wrong.size / 2 { return height }
   }
 
   panic("a whole letter has no lookalikes")

@@ -1,7 +1,8 @@
-import time
-import ./daily
 import ./alphabet { spell }
-import ./samples { game_of, typed, web_and_box }
+import ./grid { Direction }
+import ./samples { game_of, game_on, typed, web_and_box }
+import ./week { Weekday }
+import ./word_list { words }
 
 fn options_of(game: Game) -> Text { game.puzzle.options.map(it => spell(it)).join(" ") }
 
@@ -50,13 +51,61 @@ test "only the answer solves it" {
   expect not typed(web_and_box(), each("WEDOX", "WEBO.", "")).is_solved()
 }
 
-test "every lift rules out at least half of a square's wrong letters" {
-  date = time.Date.of(2027, 1, each(4..=10)) else panic("there's no such day")
-  var game = Game(daily.puzzle_for(date))
-  for _ in 0..3 {
-    wrong_before = game.puzzle.options.map(it => it.size - 1)
-    square = game.lift() else panic("the lift was refused")
-    expect 2 * (game.puzzle.options[square].size - 1) <= wrong_before[square]
-    expect wrong_before[square] == wrong_before.max()
+// A plain model of a lift. It tries every word in each slot, and every height in each square.
+fn model_possible(game: Game, square: Int) -> List<Letter> {
+  puzzle = game.puzzle
+  var found = Set<(Direction, Letter)>()
+  for slot in puzzle.grid.slots {
+    position = slot.squares.find(square) else continue
+    var fitting = words.filter(word => word.size == slot.squares.size)
+    for i, it in slot.squares {
+      fitting.retain(word => puzzle.options[it].has(word[i]))
+      if game.entries[it] == puzzle.answer[it] {
+        fitting.retain(word => game.entries[it] == word[i])
+      }
+    }
+
+    for word in fitting { found.add((slot.direction, word[position])) }
+  }
+
+  letters.filter(letter => found.has((:across, letter)) and found.has((:down, letter)))
+}
+
+fn model_lift(game: Game) -> (Int, Height)? {
+  puzzle = game.puzzle
+  possible = game.squares().map(square => model_possible(game, square))
+  in_doubt = if possible.all(it => it.size < 2) { puzzle.options } else { possible }
+  var choices = List<(Int, Bool, Int, Int)>()
+  for square, letter in puzzle.answer {
+    wrong = in_doubt[square].size - 1
+    if wrong == 0 or game.entries[square] == letter { continue }
+    var height = puzzle.heights[square]
+    while 2 * in_doubt[square].count(it => not look_alike(letter, it, height)) < wrong {
+      height += 1
+    }
+
+    choices.push((-wrong, game.lifted.has(square), height - puzzle.heights[square], square))
+  }
+
+  (_, _, notches, best) = try choices.min()
+  (best, puzzle.heights[best] + notches)
+}
+
+// The player fills a few squares from the picker before each lift.
+type Picks = List<(u8, u8)> where it.size <= 12
+
+test "each lift's square and height are the plain model's" (weekday: Weekday, turns: [Picks; 3]) {
+  set_time_limit(2m)
+  var game = game_on(weekday)
+  for picks in turns {
+    for pick in picks {
+      square = Int(pick.0) % game.entries.size
+      options = game.puzzle.options[square]
+      game.enter(square, options[Int(pick.1) % options.size])
+    }
+
+    expected = model_lift(game)
+    lifted = game.lift()
+    expect lifted.map(square => (square, game.puzzle.heights[square])) == expected
   }
 }

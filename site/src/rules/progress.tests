@@ -1,5 +1,5 @@
-import ./alphabet { letters }
-import ./samples { game_of, typed, web_and_box }
+import ./alphabet { letters, spell }
+import ./samples { game_of, game_on, typed, web_and_box }
 import ./word_list { word_of, words }
 
 type Square = Int where 0 <= it < 5
@@ -16,6 +16,16 @@ test "any game comes back as it was saved" (moves: List<Move>) {
   }
 
   expect resume(puzzle, json.try_decode<Progress>(json.encode(progress_of(game)))) == game
+}
+
+test "lifts that counted the words come back, whatever is entered after them" {
+  var game = game_on(each(:friday, :saturday, :sunday))
+  puzzle = copy game.puzzle
+  for text in ["", spell(puzzle.answer[..9]), ".........", spell(puzzle.answer)] {
+    game = typed(game, text)
+    _ = game.lift()
+    expect resume(puzzle, json.try_decode<Progress>(json.encode(progress_of(game)))) == game
+  }
 }
 
 test "a save that was edited by hand keeps the parts that make sense" {

@@ -1,8 +1,11 @@
+import time
 import ./alphabet
+import ./daily
 import ./game { Game }
 import ./grid { Grid }
 import ./height { Height }
 import ./puzzle { cast_spell }
+import ./week { Weekday }
 import ./word_list { word_of }
 
 pub fn game_of(picture: Str, answer: Str, showing: Height) -> Game {
@@ -11,6 +14,11 @@ pub fn game_of(picture: Str, answer: Str, showing: Height) -> Game {
 
 // WEB across and BOX down, with only their soles showing, but for the toes of the X.
 pub fn web_and_box() -> Game { game_of("... ##. ##.", "WEBOX", 1) }
+
+// That day's game in the week of Monday, March 1, 2027.
+pub fn game_on(weekday: Weekday) -> Game {
+  Game(daily.puzzle_for(time.Date { year: 2027, month: 3, day: 1 + Int(weekday) }))
+}
 
 // Enters a letter in each square, or nothing where there's a dot.
 pub fn typed(take game: Game, text: Str) -> Game {

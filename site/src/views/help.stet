@@ -23,8 +23,10 @@ pub view Help(on.close) {
       </li>
       <li>
         <strong>"You can lift the spell three times. "</strong>
-        "A lift goes to the square with the most letters still possible, passing over any that "
-        "you have right."
+        "A lift goes to the square with the most letters still possible, going by the listed words "
+        "across and down that fit the feet and the letters you have right. It shows just enough to "
+        "rule out at least half of the wrong ones. If the words settle every square, it counts "
+        "lookalikes instead."
       </li>
       <li><strong>"Less shows each day, "</strong>"from Monday’s shins to Sunday’s soles."</li>
     </ul>

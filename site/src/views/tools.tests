@@ -1,11 +1,11 @@
-import test_tabs { css, open_tab, wait }
-import ../player { board, remark, square, squares_with, type_keys }
-import ../rules/alphabet { feet }
+import test_tabs { BrowserTab, css, open_tab, wait }
+import ../player { board, lifts, remark, square, squares_with, type_keys }
+import ../rules/alphabet { feet, strokes_of }
 import ../rules/strokes { path }
 
 with test_tabs
 
-test "three lifts go to the squares with three lookalikes, and then the button is off" {
+test "if the words settle every square, three lifts go by lookalikes, and then the button is off" {
   tab = open_tab("/")
   tab.click("Lift the spell, 3 left")
   expect remark(tab) == "Up it goes! That isn’t G, so it has to be O or U."
@@ -19,7 +19,58 @@ test "three lifts go to the squares with three lookalikes, and then the button i
   }
 
   expect squares_with(tab, "lifted") == [1, 5, 6]
+  expect lifts(tab)
+    == ["Row 1, column 3: waist", "Row 2, column 3: waist", "Row 2, column 4: waist"]
   expect tab.is_disabled("Lift the spell, 0 left")
+}
+
+// Friday's rows are CAMP, ALOE, SNOOP, HOUR and ENDS.
+const friday = "/?day=2027-03-05"
+
+fn lift(tab: BrowserTab) {
+  tab.click(css(".lift"))
+  wait(1s)
+}
+
+test "lifts go to the squares that their words leave in doubt" {
+  tab = open_tab(friday)
+  lift(tab)
+  expect lifts(tab) == ["Row 4, column 4: ankles"]
+  lift(tab)
+  expect lifts(tab) == ["Row 1, column 2: ankles", "Row 4, column 4: ankles"]
+  lift(tab)
+  expect lifts(tab)
+    == ["Row 1, column 2: ankles", "Row 1, column 4: socks", "Row 4, column 4: ankles"]
+}
+
+test "the apprentice and the picker name lookalikes, even those that the words rule out" {
+  tab = open_tab(friday)
+  lift(tab)
+  expect remark(tab) == "Up it goes! That isn’t K or N, so it has to be A, H, M or R."
+  for letter in "AHMR".chars { expect tab.is_visible("Row 4, column 4: {letter}") }
+}
+
+test "a lift goes by the right letters that are in, and ignores the wrong ones" {
+  (typed, column) = each(("CAMP", 1), ("SNAP", 4))
+  tab = open_tab(friday)
+  type_keys(tab, typed)
+  lift(tab)
+  expect lifts(tab) == ["Row 4, column {column}: ankles"]
+}
+
+test "a lift keeps its height after rubbing out, after a reload and in another tab" {
+  (tab, other) = (open_tab(friday), open_tab(friday))
+  tab.click(square(13))
+  type_keys(tab, "HOUR")
+  lift(tab)
+  expect tab.attribute(css("#square-11 .scraps path"), "d") == path(strokes_of('O'))
+
+  for label in ["Rub out every letter", "Rub out"] { tab.click(label) }
+  tab.reload()
+  for it in [tab, other] {
+    expect board(it) == ".".repeat(21) and lifts(it) == ["Row 3, column 4: head"]
+    expect it.is_enabled("Lift the spell, 2 left")
+  }
 }
 
 test "a double click spends one lift" {
