@@ -20,15 +20,18 @@ spec fn word_fits(game: Game, slot: Slot, word: Word) -> Bool {
     and every i, square in slot.squares { suits(game, square, word[i]) }
 }
 
-// Whether a word that fits has this letter there, both across and down.
-spec fn is_still_possible(game: Game, square: Int, letter: Letter) -> Bool {
-  suits(game, square, letter) and every slot in game.puzzle.grid.slots {
-    every i, it in slot.squares {
-      if it == square {
-        any word in words { word_fits(game, slot, word) and word[i] == letter }
-      }
+spec fn slot_allows(game: Game, slot: Slot, square: Int, letter: Letter) -> Bool {
+  every i, it in slot.squares {
+    if it == square {
+      any word in words { word_fits(game, slot, word) and word[i] == letter }
     }
   }
+}
+
+// Whether a word that fits has this letter there, both across and down.
+spec fn is_still_possible(game: Game, square: Int, letter: Letter) -> Bool {
+  suits(game, square, letter)
+    and every slot in game.puzzle.grid.slots { slot_allows(game, slot, square, letter) }
 }
 
 spec fn words_leave_doubt(game: Game) -> Bool {
@@ -38,6 +41,12 @@ spec fn words_leave_doubt(game: Game) -> Bool {
 }
 
 pub spec fn counted(game: Game, square: Int) -> List<Letter> {
+  opaque
+
+  require 0 <= square < game.entries.size
+  claim every letter in result { suits(game, square, letter) }
+  claim every i in 1..result.size { result[0] < result[i] }
+
   if words_leave_doubt(game) {
     letters.filter(letter => is_still_possible(game, square, letter))
   } else {
@@ -52,27 +61,96 @@ pub fn letters_to_count(game: Game) -> List<List<Letter>> {
   claim every square, found in result { found == counted(game, square) }
 
   // A square's own letter is never ruled out, and no other is counted once it's been entered.
-  claim every square, letter in game.puzzle.answer {
-    result[square].has(letter) and (game.entries[square] != letter or result[square].size == 1)
+  claim every square, right in game.puzzle.answer {
+    result[square].has(right)
+      and every letter in result[square] { game.entries[square] != right or letter == right }
   }
 
   alike = game.squares().map(square => lookalikes_left(game, square))
-  possible = game.squares().map(square => still_possible(square, game.puzzle.grid.slots, alike))
+  possible = game.squares().map(square => still_possible(game, square, alike))
+  prove every square in 0..game.entries.size {
+    possible[square].size == letters.count(letter => is_still_possible(game, square, letter))
+  }
+
+  prove possible.any(it => it.size > 1) == words_leave_doubt(game)
   if possible.any(it => it.size > 1) { possible } else { alike }
 }
 
 // A square could be any of its lookalikes, until the player has put its own letter back.
 fn lookalikes_left(game: Game, square: Int) -> List<Letter> {
-  if game.is_restored(square) { [game.puzzle.answer[square]] } else { game.puzzle.options[square] }
-}
+  require 0 <= square < game.entries.size
+  claim result == letters.filter(letter => suits(game, square, letter))
 
-fn still_possible(square: Int, slots: [Slot], options: [List<Letter>]) -> List<Letter> {
-  var possible = copy options[square]
-  for slot in slots {
-    position = slot.squares.find(square) else continue
-    fitting = solver.candidates(slot.squares, options, words)
-    possible.retain(letter => fitting.any(word => word[position] == letter))
+  right = game.puzzle.answer[square]
+  prove every letter: Letter {
+    game.puzzle.options[square].has(letter)
+      == look_alike(right, letter, game.puzzle.heights[square])
   }
 
-  possible
+  letters.filter(letter => {
+    if game.is_restored(square) { letter == right } else { game.puzzle.options[square].has(letter) }
+  })
+}
+
+spec fn are_lookalikes_left(game: Game, alike: [List<Letter>]) -> Bool {
+  alike.size == game.entries.size and every square, found in alike {
+    found == letters.filter(letter => suits(game, square, letter))
+  }
+}
+
+fn still_possible(game: Game, square: Int, alike: [List<Letter>]) -> List<Letter> {
+  proved require 0 <= square < game.entries.size and are_lookalikes_left(game, alike)
+  claim result == letters.filter(letter => is_still_possible(game, square, letter))
+  claim result.has(game.puzzle.answer[square])
+
+  allowed = game.puzzle.grid.slots.map(slot => allowed_by(game, slot, square, alike))
+  prove every letter: Letter {
+    is_still_possible(game, square, letter)
+      == (suits(game, square, letter) and allowed.all(it => it.has(letter)))
+  }
+
+  prove every letter: Letter { alike[square].has(letter) == suits(game, square, letter) }
+  prove is_still_possible(game, square, game.puzzle.answer[square])
+  proof filter_same(
+    letters,
+    letter => alike[square].has(letter) and allowed.all(it => it.has(letter)),
+    letter => is_still_possible(game, square, letter),
+  )
+  letters.filter(letter => alike[square].has(letter) and allowed.all(it => it.has(letter)))
+}
+
+// The letters that a slot's fitting words have in a square, or any letter if it isn't in the slot.
+fn allowed_by(game: Game, slot: Slot, square: Int, alike: [List<Letter>]) -> List<Letter> {
+  proved require game.puzzle.grid.slots.has(slot) and are_lookalikes_left(game, alike)
+  proved require 0 <= square < game.entries.size
+  claim every letter: Letter {
+    result.has(letter) == slot_allows(game, slot, square, letter)
+  }
+
+  claim result.has(game.puzzle.answer[square])
+
+  position = slot.squares.find(square) else return letters
+  prove every i, it in slot.squares { it != square or i == position }
+  prove every it, found in alike {
+    every letter: Letter { found.has(letter) == suits(game, it, letter) }
+  }
+
+  fitting = solver.candidates(slot.squares, alike, words)
+  prove every word in words { fitting.has(word) == word_fits(game, slot, word) }
+  found = fitting.map(word => word[position])
+  prove every word in fitting { found.has(word[position]) }
+  prove every letter in found {
+    any word in words { word_fits(game, slot, word) and word[position] == letter }
+  }
+
+  prove every letter in found { slot_allows(game, slot, square, letter) }
+  prove every letter: Letter {
+    if slot_allows(game, slot, square, letter) { found.has(letter) }
+  }
+
+  prove every word in words {
+    if solver.reads(game.puzzle.answer, slot.squares, word) { word_fits(game, slot, word) }
+  }
+
+  found
 }

@@ -125,12 +125,16 @@ pub fn Game.lift(edit self) -> Int? {
   doubts = letters_to_count(self)
   square = try @most_doubtful_square(doubts)
   if doubts[square].size <= 1 { return none }
-  @lift_at(square, @lifted_height(square, doubts[square]))
+  height = @lifted_height(square, doubts[square])
+  prove doubts[square][0] != doubts[square][1]
+  prove doubts[square].count(it => it != @puzzle.answer[square]) > 0
+  prove any letter in doubts[square] { not look_alike(@puzzle.answer[square], letter, height) }
+  @lift_at(square, height)
   square
 }
 
 // How much of a letter shows after some lifts that counted its lookalikes.
-pub spec fn height_after(letter: Letter, from: Height, lifts: Int) -> Height {
+spec fn height_after(letter: Letter, from: Height, lifts: Int) -> Height {
   if lifts <= 0 { return from }
   before = height_after(letter, from, lifts - 1)
   first_halving(letter, letters.filter(other => look_alike(letter, other, before)), before)
@@ -146,6 +150,11 @@ spec fn first_halving(letter: Letter, among: [Letter], from: Height) -> Height {
   first_halving(letter, among, from + 1)
 }
 
+// How many notches a lift would raise a square by, if it counted these letters.
+spec fn Game.rise(self, square: Int, among: [Letter]) -> Int {
+  first_halving(@puzzle.answer[square], among, @puzzle.heights[square]) - @puzzle.heights[square]
+}
+
 // Whether this is a game of that puzzle, in which only the squares that had a lift show more.
 pub spec fn Game.began_as(self, start: Puzzle) -> Bool {
   @puzzle.grid == start.grid
@@ -159,6 +168,13 @@ pub spec fn Game.began_as(self, start: Puzzle) -> Bool {
     }
 }
 
+// Whether each square shows just what it would if all the lifts had counted lookalikes.
+pub spec fn Game.counted_lookalikes(self, start: Puzzle) -> Bool {
+  @puzzle.answer == start.answer and every square, letter in start.answer {
+    @puzzle.heights[square] == height_after(letter, start.heights[square], @lifted.count_of(square))
+  }
+}
+
 // Redoes a lift from a saved game, unless it's off the grid or one too many. If the save has no
 // height that it could have reached, it counts lookalikes, as lifts did before heights were saved.
 pub fn Game.repeat_lift(edit self, square: Int, reached: Height?) {
@@ -167,6 +183,18 @@ pub fn Game.repeat_lift(edit self, square: Int, reached: Height?) {
   claim @entries == old @entries
   claim every start: Puzzle {
     if (old self).began_as(start) { @began_as(start) }
+  }
+
+  claim every other, was in old @puzzle.heights {
+    if other != square or not is_allowed {
+      @puzzle.heights[other] == was
+    } else if reached is some(height) and height >= was {
+      @puzzle.heights[other] == height
+    }
+  }
+
+  claim every start: Puzzle {
+    if reached is none and (old self).counted_lookalikes(start) { @counted_lookalikes(start) }
   }
 
   if not 0 <= square < @entries.size or @lifts_left() == 0 { return }
@@ -185,6 +213,17 @@ fn Game.lift_at(edit self, square: Int, height: Height) {
 
 // A tie goes to a square that hasn't been lifted, then to the smallest lift, and then to the first.
 fn Game.most_doubtful_square(self, doubts: [List<Letter>]) -> Int? {
+  proved require doubts.size == @entries.size
+  claim (result is none) == doubts.is_empty()
+  claim if result is some(square) {
+    0 <= square < doubts.size and every other, among in doubts {
+      among.size < doubts[square].size
+        or (among.size == doubts[square].size
+          and (@lifted.has(square), @rise(square, doubts[square]), square)
+            <= (@lifted.has(other), @rise(other, among), other))
+    }
+  }
+
   most = try doubts.map(it => it.size).max()
   tied = @squares().filter(square => doubts[square].size == most)
   tied.min_by(square => {
@@ -196,6 +235,7 @@ fn Game.most_doubtful_square(self, doubts: [List<Letter>]) -> Int? {
 fn Game.lifted_height(self, square: Int, among: [Letter]) -> Height {
   require 0 <= square < @entries.size
   claim is_one_lift(@puzzle.answer[square], among, @puzzle.heights[square], result)
+  claim result == @puzzle.heights[square] + @rise(square, among)
 
   letter = @puzzle.answer[square]
   wrong = among.filter(other => other != letter)

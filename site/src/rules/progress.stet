@@ -2,7 +2,7 @@
 // date.
 import json { Json }
 import ./alphabet { Letter }
-import ./game { Game, height_after }
+import ./game { Game }
 import ./height { Height }
 import ./puzzle { Puzzle }
 
@@ -22,11 +22,15 @@ spec fn Progress.letter_at(self, square: Int) -> Letter? {
   if square < @entries.size { Letter.of(@entries[square]) } else { none }
 }
 
+spec fn Progress.has_lifts_of(self, game: Game) -> Bool {
+  @lifted == game.lifted
+    and @heights.size == @lifted.size
+    and every i, square in game.lifted { @heights[i] == game.puzzle.heights[square] }
+}
+
 pub fn progress_of(game: Game) -> Progress {
   claim result.fingerprint == fingerprint_of(game.puzzle.answer)
-  claim result.lifted == game.lifted and result.is_solved == game.is_solved()
-  claim result.heights.size == game.lifted.size
-  claim every i, square in game.lifted { result.heights[i] == game.puzzle.heights[square] }
+  claim result.has_lifts_of(game) and result.is_solved == game.is_solved()
   claim every square, entry in game.entries { result.letter_at(square) == entry }
 
   var entries = ""
@@ -66,12 +70,16 @@ pub fn resume(take puzzle: Puzzle, saved: Progress?) -> Game {
     result.lifted == on_grid[..min(3, on_grid.size)]
   }
 
+  // Each lift comes back at the height that it reached.
+  claim every played: Game {
+    if is_own and saved is some(own) and played.began_as(start) and own.has_lifts_of(played) {
+      result.lifted == played.lifted and result.puzzle.heights == played.puzzle.heights
+    }
+  }
+
   // An earlier version's lifts all counted lookalikes, and come back as high as they were.
   claim if is_own and saved is some(own) and own.heights.is_empty() {
-    every square, letter in start.answer {
-      result.puzzle.heights[square]
-        == height_after(letter, start.heights[square], result.lifted.count_of(square))
-    }
+    result.counted_lookalikes(start)
   }
 
   var game = Game(puzzle)
@@ -82,7 +90,20 @@ pub fn resume(take puzzle: Puzzle, saved: Progress?) -> Game {
     game.enter(square, Letter.of(progress.entries[square]))
   }
 
-  for i, square in progress.lifted { game.repeat_lift(square, progress.height_of_lift(i)) }
+  for i, square in progress.lifted {
+    invariant every played: Game {
+      if played.began_as(start) and progress.has_lifts_of(played) {
+        game.lifted == played.lifted[..i] and every it, height in game.puzzle.heights {
+          height == if game.lifted.has(it) { played.puzzle.heights[it] } else { start.heights[it] }
+        }
+      }
+    }
+
+    invariant if progress.heights.is_empty() { game.counted_lookalikes(start) }
+
+    game.repeat_lift(square, progress.height_of_lift(i))
+  }
+
   game
 }
 
