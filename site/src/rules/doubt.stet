@@ -45,6 +45,8 @@ pub spec fn counted(game: Game, square: Int) -> List<Letter> {
 
   require 0 <= square < game.entries.size
   claim every letter in result { suits(game, square, letter) }
+
+  // The first letter isn't repeated, so if there are two, one of them is wrong.
   claim every i in 1..result.size { result[0] < result[i] }
 
   if words_leave_doubt(game) {
@@ -82,11 +84,6 @@ fn lookalikes_left(game: Game, square: Int) -> List<Letter> {
   claim result == letters.filter(letter => suits(game, square, letter))
 
   right = game.puzzle.answer[square]
-  prove every letter: Letter {
-    game.puzzle.options[square].has(letter)
-      == look_alike(right, letter, game.puzzle.heights[square])
-  }
-
   letters.filter(letter => {
     if game.is_restored(square) { letter == right } else { game.puzzle.options[square].has(letter) }
   })
@@ -94,7 +91,7 @@ fn lookalikes_left(game: Game, square: Int) -> List<Letter> {
 
 spec fn are_lookalikes_left(game: Game, alike: [List<Letter>]) -> Bool {
   alike.size == game.entries.size and every square, found in alike {
-    found == letters.filter(letter => suits(game, square, letter))
+    every letter: Letter { found.has(letter) == suits(game, square, letter) }
   }
 }
 
@@ -109,7 +106,6 @@ fn still_possible(game: Game, square: Int, alike: [List<Letter>]) -> List<Letter
       == (suits(game, square, letter) and allowed.all(it => it.has(letter)))
   }
 
-  prove every letter: Letter { alike[square].has(letter) == suits(game, square, letter) }
   prove is_still_possible(game, square, game.puzzle.answer[square])
   proof filter_same(
     letters,
@@ -131,10 +127,6 @@ fn allowed_by(game: Game, slot: Slot, square: Int, alike: [List<Letter>]) -> Lis
 
   position = slot.squares.find(square) else return letters
   prove every i, it in slot.squares { it != square or i == position }
-  prove every it, found in alike {
-    every letter: Letter { found.has(letter) == suits(game, it, letter) }
-  }
-
   fitting = solver.candidates(slot.squares, alike, words)
   prove every word in words { fitting.has(word) == word_fits(game, slot, word) }
   found = fitting.map(word => word[position])
@@ -143,11 +135,7 @@ fn allowed_by(game: Game, slot: Slot, square: Int, alike: [List<Letter>]) -> Lis
     any word in words { word_fits(game, slot, word) and word[position] == letter }
   }
 
-  prove every letter in found { slot_allows(game, slot, square, letter) }
-  prove every letter: Letter {
-    if slot_allows(game, slot, square, letter) { found.has(letter) }
-  }
-
+  // The answer's own word always fits.
   prove every word in words {
     if solver.reads(game.puzzle.answer, slot.squares, word) { word_fits(game, slot, word) }
   }

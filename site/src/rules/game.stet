@@ -127,7 +127,6 @@ pub fn Game.lift(edit self) -> Int? {
   if doubts[square].size <= 1 { return none }
   height = @lifted_height(square, doubts[square])
   prove doubts[square][0] != doubts[square][1]
-  prove doubts[square].count(it => it != @puzzle.answer[square]) > 0
   prove any letter in doubts[square] { not look_alike(@puzzle.answer[square], letter, height) }
   @lift_at(square, height)
   square

@@ -99,8 +99,6 @@ pub fn resume(take puzzle: Puzzle, saved: Progress?) -> Game {
       }
     }
 
-    invariant if progress.heights.is_empty() { game.counted_lookalikes(start) }
-
     game.repeat_lift(square, progress.height_of_lift(i))
   }
 
