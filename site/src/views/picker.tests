@@ -36,6 +36,21 @@ test "a letter is picked, swapped, and picked again to take it out" {
   expect board(tab) == ".............."
 }
 
+test "Space turns the cursor after a letter is clicked, and the letter stays" {
+  tab = open_tab("/")
+  tab.click("Row 1, column 2: B")
+  tab.press("space")
+  expect board(tab) == "B............." and heading(tab)[0] == "1 Down"
+}
+
+test "a letter that's reached by Tab is pressed by Space or Enter, and keeps the focus" {
+  tab = open_tab("/")
+  for _ in 0..3 { tab.press("tab") }
+  tab.press(each("space", "enter"))
+  expect board(tab) == "B............." and heading(tab)[0] == "1 Across"
+  expect tab.is_focused("Row 1, column 2: B")
+}
+
 test "it says how the word stands" {
   tab = open_tab("/")
   type_keys(tab, "DOA")
