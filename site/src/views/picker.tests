@@ -1,5 +1,5 @@
 import test_tabs { BrowserTab, css, open_tab }
-import ../player { board, letter_drawn, square, type_keys }
+import ../player { board, letter_drawn, square, squares_with, type_keys }
 
 with test_tabs
 
@@ -11,6 +11,17 @@ fn reels(tab: BrowserTab) -> List<Text> {
         letter_drawn(tab, css("{buttons}:nth-child({row + 1}) .body"))
       })
       .join("")
+  })
+}
+
+fn buttons_of_picker(tab: BrowserTab) -> List<Text> {
+  groups =
+    [".picker header"] + List.filled_by(tab.count(css(".reel")), i => ".reel:nth-child({i + 1})")
+  groups.flat_map(group => {
+    List.filled_by(
+      tab.count(css("{group} button")),
+      i => css("{group} button:nth-of-type({i + 1})"),
+    )
   })
 }
 
@@ -41,6 +52,21 @@ test "Space turns the cursor after a letter is clicked, and the letter stays" {
   tab.click("Row 1, column 2: B")
   tab.press("space")
   expect board(tab) == "B............." and heading(tab)[0] == "1 Down"
+}
+
+test "after a click on any of the picker's buttons, Space only turns and Enter only moves on" {
+  (key, nth) = (each("space", "enter"), each(0..8))
+  tab = open_tab("/")
+  buttons = buttons_of_picker(tab)
+  expect tab.count(css(".picker button")) == 8
+  tab.click(buttons[nth])
+  (letters, word) = (board(tab), heading(tab)[0])
+  cursor = squares_with(tab, "has-cursor")
+  expect tab.is_focused(square(cursor[0]))
+
+  tab.press(key)
+  expect board(tab) == letters and heading(tab)[0] != word
+  expect (squares_with(tab, "has-cursor") == cursor) == (key == "space")
 }
 
 test "a letter that's reached by Tab is pressed by Space or Enter, and keeps the focus" {
