@@ -1,3 +1,4 @@
+import browser
 import ./rules/alphabet { Letter }
 import ./session
 
@@ -34,4 +35,16 @@ fn claim_key(event: KeyEvent) {
   focus_cursor()
 }
 
-pub fn focus_cursor() { Window.focus("square-{session.cursor.square}") }
+pub fn focus_cursor() { Window.focus(cursor_id()) }
+
+// A button that kept the focus after a click would be pressed again by Space or Enter.
+pub fn return_focus(event: PointerEvent) {
+  // A key's press counts no clicks, and someone who tabbed to the button keeps their place.
+  if event.click_count == 0 { return }
+
+  // In a short window, scrolling to the square would take the button from under the pointer.
+  square = document.get_element_by_id(cursor_id()) else panic("the cursor is off the board")
+  square.focus(prevent_scroll: true)
+}
+
+fn cursor_id() -> Text { "square-{session.cursor.square}" }

@@ -1,5 +1,6 @@
 // The current word, with a column of lookalikes for each square. On a phone, this is the keyboard.
 import icons { Icon }
+import ../keyboard
 import ../rules/alphabet { spell }
 import ../rules/review
 import ../session
@@ -12,7 +13,7 @@ pub view Picker() {
   // Every word gets room for the tallest column, so that nothing below jumps about.
   rows = session.game.puzzle.options.map(it => it.size).max() else 1
 
-  <section class="panel picker" aria-label="Current word">
+  <section class="panel picker" aria-label="Current word" on.click={keyboard.return_focus(event)}>
     <header>
       <button class="ghost icon" aria-label="Previous word" on.click={session.previous_word()}>
         <Icon name={icons.chevron_left}/>

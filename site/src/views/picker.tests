@@ -77,6 +77,24 @@ test "a letter that's reached by Tab is pressed by Space or Enter, and keeps the
   expect tab.is_focused("Row 1, column 2: B")
 }
 
+test "a click on the letter that wins leaves the focus on the board" {
+  tab = open_tab("/")
+  type_keys(tab, "BOAWAITABLEYE")
+  tab.click("Row 4, column 3: S")
+  expect tab.is_visible("The spell is broken") and tab.is_focused(square(13))
+}
+
+test "picking a letter doesn't scroll a short window back to the board" {
+  set_time_limit(2m)
+  tab = open_tab("/")
+  tab.resize(660, 300)
+  tab.hover("Row 1, column 3: O")
+  before = tab.bounding_box(square(1))
+  expect before.y + before.height < 0.0
+  tab.click("Row 1, column 3: O")
+  expect tab.is_focused(square(1)) and tab.bounding_box(square(1)).y + before.height < 0.0
+}
+
 test "it says how the word stands" {
   tab = open_tab("/")
   type_keys(tab, "DOA")
