@@ -1,3 +1,3 @@
 #!/bin/sh
-# Runs the tests that look at screenshots. They start a program, so plain `stet test` leaves them out.
+# Looks at screenshots of fresh pages. The tests start a program, so plain `stet test` skips them.
 cd "$(dirname "$0")/../.." && exec stet test --browser --scripts site/src/views/ink.tests
