@@ -34,6 +34,18 @@ pub fn letter_drawn(tab: BrowserTab, target: Str) -> Text {
   spell(letters.filter(letter => drawing == path(strokes_of(letter))))
 }
 
+// The letters in each of the picker's columns.
+pub fn reels(tab: BrowserTab) -> List<Text> {
+  List.filled_by(tab.count(css(".reel")), column => {
+    buttons = ".reel:nth-child({column + 1}) button"
+    List
+      .filled_by(tab.count(css(buttons)), row => {
+        letter_drawn(tab, css("{buttons}:nth-child({row + 1}) .body"))
+      })
+      .join("")
+  })
+}
+
 pub fn squares_with(tab: BrowserTab, class: Str) -> List<Int> {
   all = List.filled_by(tab.count(css(".square")), index => index)
   all.filter(index => tab.count(css("#square-{index}.{class}")) == 1)

@@ -1,18 +1,7 @@
 import test_tabs { BrowserTab, css, open_tab }
-import ../player { board, letter_drawn, square, squares_with, type_keys }
+import ../player { board, letter_drawn, reels, square, squares_with, type_keys }
 
 with test_tabs
-
-fn reels(tab: BrowserTab) -> List<Text> {
-  List.filled_by(tab.count(css(".reel")), column => {
-    buttons = ".reel:nth-child({column + 1}) button"
-    List
-      .filled_by(tab.count(css(buttons)), row => {
-        letter_drawn(tab, css("{buttons}:nth-child({row + 1}) .body"))
-      })
-      .join("")
-  })
-}
 
 fn buttons_of_picker(tab: BrowserTab) -> List<Text> {
   groups =
