@@ -1,4 +1,5 @@
-import ./alphabet { spell }
+import ./alphabet { points_along, spell }
+import ./height { top_of }
 import ./strokes { Point }
 
 fn groups(height: Height) -> Text {
@@ -14,6 +15,7 @@ test "each notch tells more letters apart" {
   expect groups(6) == "GJOU AHM ITY BD EL FP"
   expect groups(7) == "GOU ITY BD EL FP HM"
   expect groups(8) == "IT OU"
+  expect groups(9) == "IT OU"
   expect groups(10) == ""
 }
 
@@ -52,4 +54,22 @@ test "lookalikes cover the same ground, and other letters differ by over half a 
       if look_alike(a, b, height) { expect gap < 1.0 } else { expect gap > 50.0 }
     }
   }
+}
+
+// On the board, the mist's edge is 0.7 units above the notch, and the pen is 1.7 wide.
+test "all of a typed letter that's below the mist's edge touches the feet that showed" {
+  height: Height = each(1..=10)
+  for letter in letters {
+    shown = feet(letter, height)
+    strays = points_along(letter).count(((x, y)) => {
+      point = Point { x: hundredths(x), y: hundredths(y) }
+      y < F64(top_of(height)) + 0.7 and shown.all(stroke => distance(point, stroke) > 170.0)
+    })
+
+    expect (Char(letter), strays) == (Char(letter), 0)
+  }
+}
+
+fn hundredths(units: F64) -> Int {
+  (units * 100.0).round().to_int() else panic("it isn't a number")
 }
