@@ -37,7 +37,7 @@ const head = lines([(0, 10), (7, 10)]) + bend((7, 10), (12, 14)) + shoulder
 const shoulder = lines([(0, 18), (7, 18)]) + bend((7, 18), (12, 14))
 
 table outline(letter: Letter) -> List<Line> {
-  'A' => lines([(0, 0), (0, 14)]) + dome + lines([(12, 0), (12, 14)]) + lines([(0, 6), (12, 6)])
+  'A' => lines([(0, 0), (0, 14)]) + dome + lines([(12, 0), (12, 14)]) + lines([(0, 7), (12, 7)])
   'B' => boot + lines([(12, 4), (12, 7)]) + bend((7, 10), (12, 7)) + head
   'C' => crescent + lines([(12, 4), (12, 5)])
   'D' => boot + lines([(12, 4), (12, 14)]) + shoulder

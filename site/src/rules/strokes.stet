@@ -34,10 +34,11 @@ pub fn cut(line: Line) -> List<Stroke> {
   strokes
 }
 
-// A level line is cut into strokes that are one unit long.
+// A level line is cut into strokes that are one unit long. One that lies on a notch shows with it,
+// since the mist's edge is drawn a little above the notch.
 fn cut_bar(left: Int, right: Int, y: Int) -> List<Stroke> {
   var shows_at: Height = 1
-  while shows_at < full_height and top_of(shows_at) <= y { shows_at += 1 }
+  while shows_at < full_height and top_of(shows_at) < y { shows_at += 1 }
   List.filled_by(right - left, step => {
     from = Point { x: (left + step) * scale, y: y * scale }
     Stroke { shows_at, from, to: Point { ..from, x: from.x + scale } }

@@ -8,8 +8,9 @@ test "a slope is cut at each notch that it passes" {
   expect path(strokes) == "M0 -600L100 -700M100 -700L500 -1100M500 -1100L600 -1200"
 }
 
-test "a bar that lies on a notch is hidden until the next one" {
-  expect straight(3, 6, 5, 6).map(it => Int(it.shows_at)) == [7, 7]
+test "a bar that lies on a notch shows with it" {
+  expect straight(3, 7, 5, 7).map(it => Int(it.shows_at)) == [7, 7]
+  expect straight(3, 8, 5, 8).map(it => Int(it.shows_at)) == [8, 8]
   expect straight(3, 0, 4, 0).map(it => Int(it.shows_at)) == [1]
 }
 

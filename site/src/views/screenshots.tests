@@ -56,7 +56,7 @@ pub fn blur(box: BoundingBox, units: F64) -> F64 { units / box.height }
 
 // The spots where a square isn't dark on its letter's lowest `top` units, or isn't light elsewhere.
 fn flaws(picture: Picture, box: BoundingBox, letter: Letter, top: Int) -> List<(F64, F64)> {
-  feet = points_along(letter).filter(point => point.1 < F64(top))
+  feet = points_along(letter).filter(point => point.1 <= F64(top))
   margin = blur(box, 25.0)
   expect margin < 0.5
   spots.filter(((x, y)) => {
