@@ -82,6 +82,8 @@ pub fn letters_to_count(game: Game) -> List<List<Letter>> {
 fn lookalikes_left(game: Game, square: Int) -> List<Letter> {
   require 0 <= square < game.entries.size
   claim result == letters.filter(letter => suits(game, square, letter))
+  claim every letter: Letter { result.has(letter) == suits(game, square, letter) }
+  claim result.has(game.puzzle.answer[square])
 
   right = game.puzzle.answer[square]
   letters.filter(letter => {
