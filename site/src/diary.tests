@@ -120,23 +120,25 @@ test "one day's damaged save doesn't lose another day" {
   expect board(tab) == "BO...........S"
 }
 
-const save_with_heights = mondays_save.replace("[1,5]", `[1,5],"heights":[8,8]`)
+const latest_save = mondays_save.replace("[1,5]", `[1,5],"heights":[8,8],"strikes":["D"]`)
 
 test "whatever is in one day's save, the others are kept" (part: SavePart, junk: Junk) {
-  damaged = save_with_heights.replace(part.text, junk.json())
-  text = diary_with("2027-02-22", damaged + `,"2027-03-01":` + save_with_heights)
+  damaged = latest_save.replace(part.text, junk.json())
+  text = diary_with("2027-02-22", damaged + `,"2027-03-01":` + latest_save)
   read_back = read_diary(text) else panic("every day was lost")
-  expect read_back.days.get("2027-03-01").map(it => json.encode(it)) == save_with_heights
+  expect read_back.days.get("2027-03-01").map(it => json.encode(it)) == latest_save
 }
 
 table SavePart | text: Str {
-  whole        | save_with_heights
+  whole        | latest_save
   fingerprint  | `"aae16604"`
   entries      | `"BO...........S"`
   lifted       | "[1,5]"
   one_lift     | "5"
   heights      | "[8,8]"
   each_height  | "8"
+  strikes      | `["D"]`
+  one_strike   | `"D"`
   is_solved    | "false"
 }
 

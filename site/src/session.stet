@@ -76,7 +76,7 @@ pub fn delete() { enter(none) }
 
 pub fn rub_out() {
   var next = latest_game()
-  for square in 0..next.entries.size { next.enter(square, none) }
+  next.rub_out()
   save(next)
   move_to(Cursor {})
 }

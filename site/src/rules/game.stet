@@ -7,33 +7,126 @@ import ./puzzle { Puzzle }
 
 pub const lifts_allowed = 3
 
-// `entries` has the player's letter for each square, and `lifted` the squares that hints went to.
+// `entries` has the player's letter for each square, and `strikes` the lookalikes that they've
+// ruled out of it. `lifted` has the squares that hints went to.
 pub type Game {
   pub readonly puzzle: Puzzle,
   pub readonly entries: List<Letter?>,
+  pub readonly strikes: List<List<Letter>>,
   pub readonly lifted: List<Int>,
 }
-  claim @entries.size == @puzzle.answer.size
+  claim @entries.size == @strikes.size == @puzzle.answer.size
   claim @lifted.size <= 3
   claim every square in @lifted { 0 <= square < @entries.size }
+  // Only lookalikes are struck, and an entered letter never is.
+  claim every square, struck in @strikes {
+    every letter in struck {
+      @puzzle.options[square].has(letter) and @entries[square] != letter
+    }
+  }
+  // Every square has a lookalike that isn't struck.
+  claim every square, struck in @strikes {
+    any letter in @puzzle.options[square] { not struck.has(letter) }
+  }
 
 pub fn Game.new(take puzzle: Puzzle) -> Game {
   claim identical(result.puzzle, old puzzle) and result.lifted.is_empty()
-  claim every entry in result.entries { entry is none }
+  claim result.is_blank()
 
-  Game { entries: List.filled(puzzle.answer.size, none), puzzle, lifted: [] }
+  size = puzzle.answer.size
+  Game { puzzle, entries: List.filled(size, none), strikes: List.filled(size, []), lifted: [] }
 }
 
+pub fn Game.is_blank(self) -> Bool {
+  @entries.all(it => it is none) and @strikes.all(it => it.is_empty())
+}
+
+// Entering a struck letter brings it back.
 pub fn Game.enter(edit self, square: Int, entry: Letter?) {
   require 0 <= square < @entries.size
   claim @entries[square] == entry
-  claim every other, was in old @entries { other == square or @entries[other] == was }
-  claim identical(@puzzle, old @puzzle) and @lifted == old @lifted
+  claim @strikes[square] == (old @strikes)[square].filter(letter => entry != letter)
+  claim @only_marked(square, old self)
   claim every start: Puzzle {
     if (old self).began_as(start) { @began_as(start) }
   }
 
   @entries[square] = entry
+  @strikes[square] = @strikes[square].filter(letter => entry != letter)
+}
+
+// Whether nothing has changed but one square's letter and strikes.
+pub spec fn Game.only_marked(self, square: Int, was: Game) -> Bool {
+  identical(@puzzle, was.puzzle) and @lifted == was.lifted and every other in 0..@entries.size {
+    other == square
+      or (@entries[other] == was.entries[other] and @strikes[other] == was.strikes[other])
+  }
+}
+
+pub fn Game.unstruck(self, square: Int) -> List<Letter> {
+  @puzzle.options[square].filter(letter => not @strikes[square].has(letter))
+}
+
+// Strikes out a lookalike, and takes it out if it's entered. Returns false if it's the last.
+pub fn Game.strike(edit self, square: Int, letter: Letter) -> Bool {
+  require 0 <= square < @entries.size and @puzzle.options[square].has(letter)
+  spec was = old self
+  claim result == any other in was.puzzle.options[square] {
+    other != letter and not was.strikes[square].has(other)
+  }
+
+  claim result or identical(self, was)
+  claim @only_marked(square, was)
+  claim if result {
+    @entries[square] == (if was.entries[square] == letter { none } else { was.entries[square] })
+      and every it: Letter {
+        @strikes[square].has(it) == (it == letter or was.strikes[square].has(it))
+      }
+  }
+
+  if @unstruck(square).all(other => other == letter) { return false }
+  if @entries[square] == letter { @entries[square] = none }
+  if not @strikes[square].has(letter) { @strikes[square].push(letter) }
+  true
+}
+
+// Brings back any of these letters that are struck out of a square.
+pub fn Game.bring_back(edit self, square: Int, wanted: [Letter]) {
+  require 0 <= square < @entries.size
+  claim @strikes[square] == (old @strikes)[square].filter(letter => not wanted.has(letter))
+  claim @only_marked(square, old self) and @entries == old @entries
+
+  @strikes[square] = @strikes[square].filter(letter => not wanted.has(letter))
+}
+
+// What's left of some strikes in a square. It goes by what the player sees, and not by the answer.
+pub spec fn Game.tidied(self, square: Int, struck: [Letter]) -> List<Letter> {
+  options = @puzzle.options[square]
+  if every letter in options { struck.has(letter) and @entries[square] != letter } { return [] }
+  struck.filter(letter => options.has(letter) and @entries[square] != letter)
+}
+
+// Replaces a square's strikes with these, which may be from a save or from before a lift.
+pub fn Game.set_strikes(edit self, square: Int, struck: [Letter]) {
+  require 0 <= square < @entries.size
+  claim @strikes[square] == @tidied(square, struck)
+  claim @only_marked(square, old self) and @entries == old @entries
+
+  kept = struck.filter(letter => @puzzle.options[square].has(letter) and @entries[square] != letter)
+  @strikes[square] = if @has_only(square, kept) { [] } else { kept }
+}
+
+// Whether all of a square's lookalikes are among these letters.
+pub fn Game.has_only(self, square: Int, among: [Letter]) -> Bool {
+  @puzzle.options[square].all(letter => among.has(letter))
+}
+
+pub fn Game.rub_out(edit self) {
+  claim every square in 0..@entries.size { @entries[square] is none and @strikes[square] == [] }
+  claim identical(@puzzle, old @puzzle) and @lifted == old @lifted
+
+  @entries.fill(none)
+  @strikes.fill([])
 }
 
 pub fn Game.is_solved(self) -> Bool {
@@ -101,6 +194,13 @@ pub fn Game.lift(edit self) -> Int? {
   // The player always sees something for it: the square loses one of its lookalikes.
   claim if result is some(square) {
     any letter in was.puzzle.options[square] { not @puzzle.options[square].has(letter) }
+  }
+
+  // Its strikes are tidied, and no other square's change.
+  claim if result is some(square) {
+    every other, struck in was.strikes {
+      @strikes[other] == if other == square { @tidied(square, struck) } else { struck }
+    }
   }
 
   // A square is only lifted again if no other that's as doubtful is waiting for its first lift.
@@ -180,6 +280,10 @@ pub fn Game.repeat_lift(edit self, square: Int, reached: Height?) {
   spec is_allowed = 0 <= square < old @entries.size and old @lifted.size < 3
   claim @lifted == if is_allowed { old @lifted + [square] } else { old @lifted }
   claim @entries == old @entries
+  claim if every struck in old @strikes { struck.is_empty() } {
+    every struck in @strikes { struck.is_empty() }
+  }
+
   claim every start: Puzzle {
     if (old self).began_as(start) { @began_as(start) }
   }
@@ -206,8 +310,10 @@ pub fn Game.repeat_lift(edit self, square: Int, reached: Height?) {
 fn Game.lift_at(edit self, square: Int, height: Height) {
   require @lifts_left() > 0
 
+  struck = replace(edit @strikes[square], [])
   @puzzle.raise(square, height)
   @lifted.push(square)
+  @set_strikes(square, struck)
 }
 
 // A tie goes to a square that hasn't been lifted, then to the smallest lift, and then to the first.

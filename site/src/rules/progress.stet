@@ -1,18 +1,19 @@
 // A game in the form that's saved. The puzzle itself isn't, since it can be made again from its
 // date.
 import json { Json }
-import ./alphabet { Letter }
+import ./alphabet { Letter, spell }
 import ./game { Game }
 import ./height { Height }
 import ./puzzle { Puzzle }
 
 // `entries` has a dot for each empty square. `heights` has how much now shows of each square in
-// `lifted`, and is empty in the saves of earlier versions.
+// `lifted`, and `strikes` has each square's struck letters. Earlier versions saved neither.
 pub data Progress {
   fingerprint: Text,
   entries: Text,
   lifted: List<Int>,
   heights: List<Int> = [],
+  strikes: List<Text> = [],
   is_solved: Bool,
 }
 
@@ -20,6 +21,11 @@ Progress is Json
 
 spec fn Progress.letter_at(self, square: Int) -> Letter? {
   if square < @entries.size { Letter.of(@entries[square]) } else { none }
+}
+
+fn Progress.struck_at(self, square: Int) -> List<Letter> {
+  text = @strikes.get(square) else return []
+  text.bytes.filter_map(byte => Letter.of(byte))
 }
 
 spec fn Progress.has_lifts_of(self, game: Game) -> Bool {
@@ -32,6 +38,7 @@ pub fn progress_of(game: Game) -> Progress {
   claim result.fingerprint == fingerprint_of(game.puzzle.answer)
   claim result.has_lifts_of(game) and result.is_solved == game.is_solved()
   claim every square, entry in game.entries { result.letter_at(square) == entry }
+  claim every square, struck in game.strikes { result.struck_at(square) == struck }
 
   var entries = ""
   for entry in game.entries {
@@ -43,6 +50,7 @@ pub fn progress_of(game: Game) -> Progress {
     entries,
     lifted: game.lifted,
     heights: game.lifted.map(square => Int(game.puzzle.heights[square])),
+    strikes: game.strikes.map(struck => spell(struck)),
     is_solved: game.is_solved(),
   }
 }
@@ -56,9 +64,7 @@ pub fn resume(take puzzle: Puzzle, saved: Progress?) -> Game {
   claim result.began_as(start)
 
   // A save with another fingerprint leaves no trace.
-  claim if not is_own {
-    result.lifted.is_empty() and every entry in result.entries { entry is none }
-  }
+  claim if not is_own { result.lifted.is_empty() and result.is_blank() }
 
   // Each letter goes back in its square, and the first three lifts that are on the grid stay spent.
   claim if is_own and saved is some(own) {
@@ -68,6 +74,13 @@ pub fn resume(take puzzle: Puzzle, saved: Progress?) -> Game {
   claim if is_own and saved is some(own) {
     on_grid = own.lifted.filter(square => 0 <= square < start.answer.size)
     result.lifted == on_grid[..min(3, on_grid.size)]
+  }
+
+  // So do the strikes that the square can have, and an earlier version's save has none.
+  claim if is_own and saved is some(own) {
+    every square, struck in result.strikes {
+      struck == result.tidied(square, own.struck_at(square))
+    }
   }
 
   // Each lift comes back at the height that it reached.
@@ -101,6 +114,8 @@ pub fn resume(take puzzle: Puzzle, saved: Progress?) -> Game {
 
     game.repeat_lift(square, progress.height_of_lift(i))
   }
+
+  for square in 0..game.entries.size { game.set_strikes(square, progress.struck_at(square)) }
 
   game
 }

@@ -3,7 +3,7 @@ import ./samples { game_of, game_on, typed, web_and_box }
 import ./word_list { word_of, words }
 
 type Square = Int where 0 <= it < 5
-type Move = enter(Square, Letter?) | lift
+type Move = enter(Square, Letter?) | strike(Square, u8) | lift
 
 test "any game comes back as it was saved" (moves: List<Move>) {
   var game = web_and_box()
@@ -11,6 +11,10 @@ test "any game comes back as it was saved" (moves: List<Move>) {
   for move in moves {
     match move {
       :enter(square, entry) => game.enter(square, entry)
+      :strike(square, nth) => {
+        options = game.puzzle.options[square]
+        _ = game.strike(square, options[Int(nth) % options.size])
+      }
       :lift => _ = game.lift()
     }
   }
@@ -33,6 +37,21 @@ test "a save that was edited by hand keeps the parts that make sense" {
   odd = Progress { ..progress_of(fresh), entries: "Wé?XYZ", lifted: [-1, 5, 1, 2, 3, 4] }
   game = resume(fresh.puzzle, odd)
   expect progress_of(game).entries == "W...X" and game.lifted == [1, 2, 3]
+}
+
+test "an edited save can't strike an entered letter, a whole square or another family" {
+  fresh = web_and_box()
+  strikes: List<Text> = ["W", "ZLE", "DB", "é?AcCCG", "", "X"]
+  game = resume(fresh.puzzle, Progress { ..progress_of(fresh), entries: ".L", strikes })
+  expect game.squares().map(it => spell(game.unstruck(it))) == ["W", "L", "BD", "JOSU", "X"]
+  expect progress_of(game).entries == ".L..."
+}
+
+test "an edited save's strikes are tidied at the height of its lifts" {
+  fresh = web_and_box()
+  strikes: List<Text> = ["", "", "", "GOU"]
+  odd = Progress { ..progress_of(fresh), lifted: [3], heights: [7], strikes }
+  expect resume(fresh.puzzle, odd).is_blank()
 }
 
 test "an edited height is kept if a lift could reach it, and raises no other square" {

@@ -26,3 +26,10 @@ pub fn typed(take game: Game, text: Str) -> Game {
   for square in 0..text.size { played.enter(square, alphabet.Letter.of(text[square])) }
   played
 }
+
+// Strikes these lookalikes out of one square.
+pub fn struck(take game: Game, square: Int, text: Str) -> Game {
+  var played = game
+  for letter in word_of(text) { expect played.strike(square, letter) }
+  played
+}
