@@ -8,11 +8,13 @@ import ./word_list { Word, words }
 
 // The claims go by these spec functions, which the code doesn't use.
 
-// Whether a letter has the feet that now show, and agrees with a right letter that's been entered.
+// Whether a letter has the feet that now show, and is either the right one or a wrong one that the
+// player hasn't ruled out, by striking it or by entering the right one.
 spec fn suits(game: Game, square: Int, letter: Letter) -> Bool {
   right = game.puzzle.answer[square]
   look_alike(right, letter, game.puzzle.heights[square])
-    and (game.entries[square] != right or letter == right)
+    and (letter == right
+      or (game.entries[square] != right and not game.strikes[square].has(letter)))
 }
 
 spec fn word_fits(game: Game, slot: Slot, word: Word) -> Bool {
@@ -57,10 +59,15 @@ pub spec fn counted(game: Game, square: Int) -> List<Letter> {
 }
 
 // Each square's letters that are still possible. If no square has two, the player may simply not
-// have thought of a word, so it's each square's lookalikes instead.
+// have thought of a word, so it's the lookalikes that each square has left instead.
 pub fn letters_to_count(game: Game) -> List<List<Letter>> {
   claim result.size == game.entries.size
   claim every square, found in result { found == counted(game, square) }
+
+  // No wrong letter is counted once it's been struck.
+  claim every square, right in game.puzzle.answer {
+    every letter in result[square] { letter == right or not game.strikes[square].has(letter) }
+  }
 
   // A square's own letter is never ruled out, and no other is counted once it's been entered.
   claim every square, right in game.puzzle.answer {
@@ -78,7 +85,8 @@ pub fn letters_to_count(game: Game) -> List<List<Letter>> {
   if possible.any(it => it.size > 1) { possible } else { alike }
 }
 
-// A square could be any of its lookalikes, until the player has put its own letter back.
+// A square could be any of its unstruck lookalikes, until the player has put its own letter back. A
+// strike on that letter is ignored.
 fn lookalikes_left(game: Game, square: Int) -> List<Letter> {
   require 0 <= square < game.entries.size
   claim result == letters.filter(letter => suits(game, square, letter))
@@ -86,9 +94,10 @@ fn lookalikes_left(game: Game, square: Int) -> List<Letter> {
   claim result.has(game.puzzle.answer[square])
 
   right = game.puzzle.answer[square]
-  letters.filter(letter => {
-    if game.is_restored(square) { letter == right } else { game.puzzle.options[square].has(letter) }
-  })
+  unstruck = game.unstruck(square)
+  letters.filter(
+    letter => letter == right or (not game.is_restored(square) and unstruck.has(letter))
+  )
 }
 
 spec fn are_lookalikes_left(game: Game, alike: [List<Letter>]) -> Bool {

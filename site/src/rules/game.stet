@@ -191,9 +191,11 @@ pub fn Game.lift(edit self) -> Int? {
     from < to and is_one_lift(@puzzle.answer[square], counted(was, square), from, to)
   }
 
-  // The player always sees something for it: the square loses one of its lookalikes.
+  // The player always learns something from it: the square loses a lookalike that wasn't struck.
   claim if result is some(square) {
-    any letter in was.puzzle.options[square] { not @puzzle.options[square].has(letter) }
+    any letter in was.puzzle.options[square] {
+      not was.strikes[square].has(letter) and not @puzzle.options[square].has(letter)
+    }
   }
 
   // Its strikes are tidied, and no other square's change.

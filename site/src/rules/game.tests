@@ -46,6 +46,13 @@ test "no lift is spent if the feet already settle every square that's left" {
   expect game.lifts_left() == 3
 }
 
+test "no lift is spent once every wrong letter is struck, but one is if a right letter is" {
+  var settled = struck(typed(web_and_box(), ".E.O."), 2, "D")
+  var mistaken = struck(typed(web_and_box(), ".E.O."), 2, "B")
+  expect settled.lift() is none and settled.lifts_left() == 3
+  expect mistaken.lift() == 2 and spell(mistaken.unstruck(2)) == "B"
+}
+
 test "only the answer solves it" {
   expect typed(web_and_box(), "WEBOX").is_solved()
   expect not typed(web_and_box(), each("WEDOX", "WEBO.", "")).is_solved()
@@ -82,7 +89,9 @@ fn model_possible(game: Game, square: Int) -> List<Letter> {
     position = slot.squares.find(square) else continue
     var fitting = words.filter(word => word.size == slot.squares.size)
     for i, it in slot.squares {
-      fitting.retain(word => puzzle.options[it].has(word[i]))
+      fitting.retain(
+        word => puzzle.options[it].has(word[i]) and not is_struck_wrong(game, it, word[i])
+      )
       if game.entries[it] == puzzle.answer[it] {
         fitting.retain(word => game.entries[it] == word[i])
       }
@@ -94,10 +103,18 @@ fn model_possible(game: Game, square: Int) -> List<Letter> {
   letters.filter(letter => found.has((:across, letter)) and found.has((:down, letter)))
 }
 
+fn is_struck_wrong(game: Game, square: Int, letter: Letter) -> Bool {
+  game.strikes[square].has(letter) and letter != game.puzzle.answer[square]
+}
+
 fn model_lift(game: Game) -> (Int, Height)? {
   puzzle = game.puzzle
   possible = game.squares().map(square => model_possible(game, square))
-  in_doubt = if possible.all(it => it.size < 2) { puzzle.options } else { possible }
+  alike = game.squares().map(square => {
+    puzzle.options[square].filter(it => not is_struck_wrong(game, square, it))
+  })
+
+  in_doubt = if possible.all(it => it.size < 2) { alike } else { possible }
   var choices = List<(Int, Bool, Int, Int)>()
   for square, letter in puzzle.answer {
     wrong = in_doubt[square].size - 1
@@ -114,17 +131,28 @@ fn model_lift(game: Game) -> (Int, Height)? {
   (best, puzzle.heights[best] + notches)
 }
 
-// The player fills a few squares from the picker before each lift.
+// The player enters a few letters from the picker before each lift, and strikes a few.
 type Picks = List<(u8, u8)> where it.size <= 12
+type Turn = (Picks, Picks)
 
-test "each lift's square and height are the plain model's" (weekday: Weekday, turns: [Picks; 3]) {
+fn picked(game: Game, pick: (u8, u8)) -> (Int, Letter) {
+  square = Int(pick.0) % game.entries.size
+  options = game.puzzle.options[square]
+  (square, options[Int(pick.1) % options.size])
+}
+
+test "each lift's square and height are the plain model's" (weekday: Weekday, turns: [Turn; 3]) {
   set_time_limit(2m)
   var game = game_on(weekday)
-  for picks in turns {
-    for pick in picks {
-      square = Int(pick.0) % game.entries.size
-      options = game.puzzle.options[square]
-      game.enter(square, options[Int(pick.1) % options.size])
+  for turn in turns {
+    for pick in turn.0 {
+      (square, letter) = picked(game, pick)
+      game.enter(square, letter)
+    }
+
+    for pick in turn.1 {
+      (square, letter) = picked(game, pick)
+      _ = game.strike(square, letter)
     }
 
     expected = model_lift(game)
