@@ -17,6 +17,7 @@
   --haze: #bfb2ea;
   --gold: #ffcf5c;
   --wrong: #c22b3d;
+  --strike: #ff8fa3;
 }
 
 body {

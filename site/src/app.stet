@@ -12,6 +12,7 @@ import ./views/families { Families }
 import ./views/finale { Finale }
 import ./views/glyph { Lettering }
 import ./views/help { Help }
+import ./views/pencil { Pencil }
 import ./views/picker { Picker }
 import ./views/tools { Tools }
 import ./views/week_strip { WeekStrip }
@@ -32,6 +33,7 @@ view Page() {
           <Finale/>
         } else {
           <Picker/>
+          <Pencil/>
           <Tools/>
         }
       </div>

@@ -13,7 +13,12 @@ pub fn press(event: KeyEvent) {
     "ArrowDown" => session.follow_arrow(:down, 1)
     "Backspace" => session.backspace()
     "Delete" => session.delete()
-    else => session.type_letter(letter_of(event.key) else return)
+    // A key that's held down would turn striking, or a strike, on and off.
+    "." => if not event.repeat { session.toggle_striking() }
+    else => {
+      letter = letter_of(event.key) else return
+      if not (event.repeat and session.is_striking) { session.type_letter(letter) }
+    }
   }
 
   claim_key(event)

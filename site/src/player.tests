@@ -46,6 +46,37 @@ pub fn reels(tab: BrowserTab) -> List<Text> {
   })
 }
 
+// The letters that are crossed through in each of the picker's columns.
+pub fn crossed(tab: BrowserTab) -> List<Text> {
+  columns = reels(tab)
+  List.filled_by(columns.size, column => {
+    var found = ""
+    for row, letter in columns[column].bytes {
+      if tab.count(css(".reel:nth-child({column + 1}) .struck:nth-child({row + 1})")) == 1 {
+        found.add("{Char(letter)}")
+      }
+    }
+
+    found
+  })
+}
+
+pub fn small_letters(tab: BrowserTab, index: Int) -> Text {
+  tab.texts(css("#square-{index} .unstruck b")).join("")
+}
+
+pub fn is_striking(tab: BrowserTab) -> Bool { tab.attribute("Strike", "aria-pressed") == "true" }
+
+// Strikes letters out of a square, and leaves the cursor there with striking off.
+pub fn strike(tab: BrowserTab, index: Int, text: Str) {
+  if tab.count(css("#square-{index}.has-cursor")) == 0 { tab.click(square(index)) }
+  type_keys(tab, ".{text}.")
+}
+
+pub fn rub_out(tab: BrowserTab) {
+  for label in ["Rub out every letter", "Rub out"] { tab.click(label) }
+}
+
 pub fn squares_with(tab: BrowserTab, class: Str) -> List<Int> {
   all = List.filled_by(tab.count(css(".square")), index => index)
   all.filter(index => tab.count(css("#square-{index}.{class}")) == 1)

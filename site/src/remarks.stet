@@ -6,11 +6,25 @@ import ./rules/height { Height, body_part }
 import ./rules/review { judge }
 import ./wording { either }
 
-pub const nothing_to_lift = "Save it! The feet already tell you every letter that you still need."
+pub const striking_is_on = "Striking is on. Type or pick a letter to strike it out or bring it back."
+pub const striking_is_off = "Striking is off, so letters go into their squares again."
 
-pub fn after_lift(before: [Letter], after: [Letter]) -> Text {
-  ruled_out = before.filter(letter => not after.has(letter))
-  "Up it goes! That isn’t {either(ruled_out)}, so it has to be {either(after)}."
+pub fn last_letter(letter: Letter) -> Text {
+  "I can’t strike out {either([letter])}. It’s the last letter left, and this square has to be something."
+}
+
+pub fn nothing_to_lift(game: Game) -> Text {
+  has_strikes = game.squares().any(it => not game.is_restored(it) and not game.strikes[it].is_empty())
+  clues = if has_strikes { "The feet and your strikes" } else { "The feet" }
+  "Save it! {clues} already tell you every letter that you still need."
+}
+
+pub fn after_lift(before: Game, after: Game, square: Int) -> Text {
+  left = after.puzzle.options[square]
+  ruled_out = before.puzzle.options[square].filter(letter => not left.has(letter))
+  news = "Up it goes! That isn’t {either(ruled_out)}, so it has to be {either(left)}."
+  if not after.has_only(square, before.strikes[square]) { return news }
+  "{news} You’d struck {if left.size == 1 { "that" } else { "those" }} out, so I’ve cleared the strikes."
 }
 
 pub fn about(game: Game, cursor: Cursor, showing: Height) -> Text {
@@ -18,7 +32,7 @@ pub fn about(game: Game, cursor: Cursor, showing: Height) -> Text {
     return "You did it! Every letter is back, and so am I. Not a word to the wizard."
   }
 
-  if game.entries.all(it => it is none) and cursor == Cursor {} {
+  if game.is_blank() and cursor == Cursor {} {
     return "Oops. I’ve vanished the crossword from the {body_part(showing)} up. "
       + "Can you put the letters back? Their feet are your only clues."
   }

@@ -3,7 +3,7 @@ import time
 import ./calendar
 import ./diary
 import ./remarks
-import ./rules/alphabet { Letter }
+import ./rules/alphabet { Letter, letters }
 import ./rules/cursor { Cursor, start_of }
 import ./rules/daily
 import ./rules/game { Game }
@@ -14,10 +14,17 @@ import ./rules/review { judge }
 // The part of a game that isn't saved.
 data Visit { date: time.Date, cursor: Cursor = Cursor {}, news: News? = none }
 
-// What came of a lift. It's only said of the board that it was about, which any tab may change.
+// What came of a press. It's only said of the board that it was about, which any tab may change.
 data News { text: Text, about: Game }
 
 var last_visit = Visit { date: calendar.date }
+pub var is_striking = false
+
+task open_day {
+  restart on calendar.date
+
+  @is_striking = false
+}
 
 // A cursor from another day could be off this day's grid.
 live visit = if @last_visit.date == calendar.date {
@@ -56,7 +63,13 @@ pub fn previous_word() {
   if @cursor.later_slots(@puzzle.grid).last() is some(previous) { move_to(start_of(previous)) }
 }
 
+pub fn toggle_striking() {
+  @is_striking = not @is_striking
+  say(if @is_striking { remarks.striking_is_on } else { remarks.striking_is_off })
+}
+
 pub fn type_letter(letter: Letter) {
+  if @is_striking { return toggle_strike(letter) }
   enter(letter)
   if @cursor.moved(@puzzle.grid, 1) is some(next) { move_to(next) } else { leave_finished_word() }
 }
@@ -64,15 +77,21 @@ pub fn type_letter(letter: Letter) {
 // Picking the letter that's already there takes it out.
 pub fn pick(square: Int, letter: Letter) {
   move_to(Cursor { ..@cursor, square })
+  if @is_striking { return toggle_strike(letter) }
   enter(if @game.entries[square] == letter { none } else { letter })
 }
 
 pub fn backspace() {
-  if @game.entries[@cursor.square] is none { move_to(@cursor.backed_up(@puzzle.grid)) }
-  enter(none)
+  if not @is_striking and @game.entries[@cursor.square] is none {
+    move_to(@cursor.backed_up(@puzzle.grid))
+  }
+
+  delete()
 }
 
-pub fn delete() { enter(none) }
+pub fn delete() {
+  if @is_striking { bring_back(letters) } else { enter(none) }
+}
 
 pub fn rub_out() {
   var next = latest_game()
@@ -86,14 +105,11 @@ pub action lift() {
 
   var next = latest_game()
   square = next.lift() else {
-    if next.lifts_left() > 0 and not next.is_solved() {
-      move_to(@cursor, news: News { text: remarks.nothing_to_lift, about: next })
-    }
-
+    if next.lifts_left() > 0 and not next.is_solved() { say(remarks.nothing_to_lift(next)) }
     return
   }
 
-  text = remarks.after_lift(@game.puzzle.options[square], next.puzzle.options[square])
+  text = remarks.after_lift(@game, next, square)
   move_to(Cursor { ..@cursor, square }, news: News { text, about: next })
   save(next)
 
@@ -113,11 +129,34 @@ fn move_to(next: Cursor, news: News? = none) {
   @last_visit = Visit { date: calendar.date, cursor: next, news }
 }
 
+fn say(text: Str) { move_to(@cursor, news: News { text, about: @game }) }
+
 fn enter(entry: Letter?) {
   var next = latest_game()
   if next.is_solved() { return }
   move_to(@cursor)
   next.enter(@cursor.square, entry)
+  save(next)
+}
+
+// Which way it goes depends on what the player saw, even if this tab has missed another's moves.
+fn toggle_strike(letter: Letter) {
+  if @game.strikes[@cursor.square].has(letter) { bring_back([letter]) } else { strike(letter) }
+}
+
+fn strike(letter: Letter) {
+  var next = latest_game()
+  if next.is_solved() or not next.puzzle.options[@cursor.square].has(letter) { return }
+  if not next.strike(@cursor.square, letter) { return say(remarks.last_letter(letter)) }
+  move_to(@cursor)
+  save(next)
+}
+
+fn bring_back(wanted: [Letter]) {
+  var next = latest_game()
+  if next.is_solved() { return }
+  move_to(@cursor)
+  next.bring_back(@cursor.square, wanted)
   save(next)
 }
 

@@ -22,10 +22,23 @@ pub fn position(game: Game, square: Int) -> Text {
 pub fn describe_square(game: Game, square: Int) -> Text {
   entry = if game.entries[square] is some(letter) { spell([letter]) } else { "empty" }
   joiner = if review.has_wrong_feet(game, square) { "but has" } else { "with" }
+  small = small_letters(game, square)
   "{position(game, square)}: {entry}, {joiner} the feet of {either(game.puzzle.options[square])}"
+    + if small.is_empty() { "" } else { ", and your strikes leave {either(small)}" }
 }
 
-pub fn describe_slot(game: Game, slot: Slot) -> Text {
+// An empty square with strikes shows its other lookalikes.
+pub fn small_letters(game: Game, square: Int) -> List<Letter> {
+  if game.entries[square] is not none or game.strikes[square].is_empty() { return [] }
+  game.unstruck(square)
+}
+
+pub fn describe_choice(game: Game, square: Int, letter: Letter) -> Text {
+  state = if game.strikes[square].has(letter) { ", struck out" } else { "" }
+  "{position(game, square)}: {spell([letter])}{state}"
+}
+
+pub fn describe_slot(game: Game, slot: Slot, is_striking: Bool) -> Text {
   if slot.squares.first_where(it => review.has_wrong_feet(game, it)) is some(square) {
     return "The {entered(game, [square])} has the wrong feet."
   }
@@ -33,6 +46,7 @@ pub fn describe_slot(game: Game, slot: Slot) -> Text {
   match review.judge(game, slot) {
     :plausible => "{entered(game, slot.squares)} is in the word list."
     :unlisted => "{entered(game, slot.squares)} isn’t in the word list."
+    _ if is_striking => "Type or pick letters to strike out."
     else => "Type a word, or pick its letters."
   }
 }

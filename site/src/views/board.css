@@ -17,6 +17,7 @@
    the round ends of the strokes, or one that stops short would look like one that goes on. */
 .square {
   --hem: calc((21.3 - var(--showing)) * 4%);
+  --number-size: clamp(0.55rem, 1.4vw, 0.75rem);
   position: relative;
   min-width: 0;
   min-height: 0;
@@ -31,15 +32,39 @@
 
 .square.in-word { background: #ffe9ae; }
 .square.has-cursor { background: var(--gold); outline: 3px solid white; outline-offset: -1px; }
+.striking { border-color: var(--strike); box-shadow: 0 0 0 1px var(--strike); }
+.striking .has-cursor { background: #ffc2cd; outline-color: var(--strike); }
 
 small {
   position: absolute;
   top: 3%;
   left: 5%;
   color: #4b3d78;
-  font-size: clamp(0.55rem, 1.4vw, 0.75rem);
+  font-size: var(--number-size);
   font-weight: 600;
   line-height: 1.1;
+}
+
+/* The small letters fill the mist below the number. One alone fits beside the number, which it has
+   to when the mist is up at the shoulders. */
+.unstruck {
+  position: absolute;
+  inset: calc(3% + 1.1 * var(--number-size)) 0 calc(100% - var(--hem) + 1px);
+  container-type: size;
+  display: grid;
+  grid-template-columns: repeat(var(--columns), auto);
+  place-content: center;
+  color: #35217f;
+}
+
+.unstruck.alone { top: 0; }
+
+.unstruck b {
+  width: 0.95em;
+  font-size: min(29cqw, 1.05rem, 100cqw / var(--columns), 100cqh / var(--rows) / 0.85);
+  font-weight: 700;
+  line-height: 0.85;
+  text-align: center;
 }
 
 svg {

@@ -1,5 +1,5 @@
 import ../keyboard
-import ../rules/alphabet { feet, strokes_of }
+import ../rules/alphabet { Letter, feet, spell, strokes_of }
 import ../rules/height { top_of }
 import ../rules/review
 import ../rules/strokes { Stroke, path }
@@ -12,6 +12,7 @@ pub view Board() {
   <div
     class="board"
     class.solved={session.is_solved}
+    class.striking={session.is_striking and not session.is_solved}
     role="group"
     aria-label="Crossword"
     style.--side={grid.side}
@@ -26,6 +27,7 @@ view Square(square: Int) {
   place = puzzle.grid.places[square]
   height = puzzle.heights[square]
   has_cursor = session.cursor.square == square
+  small = wording.small_letters(session.game, square)
 
   <button
     id="square-{square}"
@@ -46,11 +48,25 @@ view Square(square: Int) {
   >
     <span class="mist"></span>
     if puzzle.grid.number_at(square) is some(number) { <small>"{number}"</small> }
+    if not small.is_empty() { <SmallLetters letters={small}/> }
     if session.game.entries[square] is some(letter) {
       <Ink class="entry" strokes={strokes_of(letter)} key={letter}/>
     }
     <Ink class="scraps" strokes={feet(puzzle.answer[square], height)}/>
   </button>
+}
+
+view SmallLetters(letters: [Letter]) {
+  rows = if letters.size > 4 { 2 } else { 1 }
+
+  <span
+    class="unstruck"
+    class.alone={letters.size == 1}
+    style.--rows={rows}
+    style.--columns={letters.size.ceil_div(rows)}
+  >
+    for letter in letters { <b>{spell([letter])}</b> }
+  </span>
 }
 
 view Ink(strokes: [Stroke], ...svg) {

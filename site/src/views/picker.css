@@ -52,6 +52,20 @@ h2 { margin: 0; font-size: 1.3rem; }
   background: var(--paper);
 }
 
+.striking { border-color: var(--strike); }
+.striking .reel.has-cursor { border-color: var(--strike); }
+.struck { position: relative; }
+.struck :global(svg) { opacity: 0.5; }
+
+.struck::after {
+  content: "";
+  position: absolute;
+  inset: calc(50% - 1px) calc(50% - 0.55em);
+  border-radius: 1px;
+  background: var(--strike);
+  rotate: -30deg;
+}
+
 @media (max-width: 46rem) {
   .picker { gap: 0.25rem; padding: 0.4rem 0.5rem 0.5rem; }
   h2 { font-size: 1.05rem; }

@@ -1,7 +1,6 @@
 // The current word, with a column of lookalikes for each square. On a phone, this is the keyboard.
 import icons { Icon }
 import ../keyboard
-import ../rules/alphabet { spell }
 import ../rules/review
 import ../session
 import ../wording
@@ -13,7 +12,7 @@ pub view Picker() {
   // Every word gets room for the tallest column, so that nothing below jumps about.
   rows = session.game.puzzle.options.map(it => it.size).max() else 1
 
-  <section class="panel picker" aria-label="Current word" on.click={keyboard.return_focus(event)}>
+  <section class="panel picker" class.striking={session.is_striking} aria-label="Current word" on.click={keyboard.return_focus(event)}>
     <header>
       <button class="ghost icon" aria-label="Previous word" on.click={session.previous_word()}>
         <Icon name={icons.chevron_left}/>
@@ -21,7 +20,7 @@ pub view Picker() {
       <hgroup>
         <h2>{slot.title()}</h2>
         <p class="verdict {review.judge(session.game, slot).name}" aria-live="polite">
-          {wording.describe_slot(session.game, slot)}
+          {wording.describe_slot(session.game, slot, session.is_striking)}
         </p>
       </hgroup>
       <button class="ghost icon" aria-label="Next word" on.click={session.next_word()}>
@@ -41,7 +40,8 @@ view Reel(square: Int) {
     for letter in puzzle.options[square] {
       <button
         class="plain"
-        aria-label="{wording.position(session.game, square)}: {spell([letter])}"
+        class.struck={session.game.strikes[square].has(letter)}
+        aria-label={wording.describe_choice(session.game, square, letter)}
         aria-pressed={session.game.entries[square] == letter}
         on.click={session.pick(square, letter)}
       >

@@ -39,7 +39,7 @@ pub view RubOut() {
     class="icon"
     aria-label="Rub out every letter"
     data-tip="Rub out every letter"
-    disabled={session.game.entries.all(it => it is none)}
+    disabled={session.game.is_blank()}
     on.click={await ask_to_rub_out()}
   >
     <Icon name={icons.eraser}/>
@@ -50,7 +50,7 @@ fn ask_to_rub_out() {
   asked_about = calendar.date
   is_sure = await dialog.confirm(
     "Rub out every letter?",
-    detail: "Any lifts that you’ve used stay used.",
+    detail: "Your strikes go too. Any lifts that you’ve used stay used.",
     accept: "Rub out",
     decline: "Keep them",
     is_destructive: true,
