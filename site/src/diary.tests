@@ -1,5 +1,7 @@
-import test_tabs { BrowserTab, TabStorageArea, open_tab, wait }
-import ./player { board, lifts, monday, remark, square, squares_with, type_keys }
+import test_tabs { BrowserTab, TabStorageArea, css, open_tab, wait }
+import ./player {
+  board, lifts, monday, remark, small_letters, square, squares_with, strike, type_keys,
+}
 
 with test_tabs
 
@@ -38,6 +40,13 @@ test "two tabs share one board and three lifts" {
   for tab in [first, second] {
     expect board(tab) == "B..W.........." and tab.is_disabled("Lift the spell, 0 left")
   }
+}
+
+test "two tabs share their strikes" {
+  (first, second) = (open_tab("/"), open_tab("/"))
+  strike(first, 6, "I")
+  strike(second, 6, "Y")
+  for tab in [first, second] { expect small_letters(tab, 6) == "T" }
 }
 
 test "the game can be played when nothing can be saved" {
@@ -91,6 +100,15 @@ test "lifts that were saved without heights keep theirs, through later moves too
     expect lifts(tab) == ["Row 1, column 1: shins", "Row 5, column 2: ankles"]
     expect tab.is_enabled("Lift the spell, 1 left")
   }
+}
+
+test "a save from before strikes opens with its letters, its lifts at their heights, and none" {
+  tab = open_tab("/")
+  save = mondays_save.replace("[1,5]", `[1,5],"heights":[10,8]`)
+  tab.store(:unsent, storage_key, diary_with("2027-03-01", save))
+  tab.reload()
+  expect board(tab) == "BO...........S" and tab.count(css(".unstruck, .struck")) == 0
+  expect lifts(tab) == ["Row 1, column 3: head", "Row 2, column 3: waist"]
 }
 
 test "the first release's board outlasts playing another day, and can be added to or rubbed out" {
@@ -174,6 +192,13 @@ test "typing in a tab that missed some moves doesn't undo them" {
   tab = tab_that_missed(mondays_save)
   type_keys(tab, "W")
   expect board(tab) == "BO.W.........S" and tab.is_enabled("Lift the spell, 1 left")
+}
+
+test "a tab that missed a strike keeps it, and can't strike the last letter" {
+  save = mondays_save.replace("[1,5]", `[],"strikes":["","","","","","","IY"]`)
+  tab = tab_that_missed(save)
+  strike(tab, 6, each("I", "T"))
+  expect small_letters(tab, 6) == "T" and board(tab) == "BO...........S"
 }
 
 test "a tab that missed two lifts only has the third" {

@@ -73,6 +73,15 @@ pub fn strike(tab: BrowserTab, index: Int, text: Str) {
   type_keys(tab, ".{text}.")
 }
 
+// Fills in Monday's board rightly, but for the B of ABLE.
+pub fn fill_all_but_b(tab: BrowserTab) {
+  type_keys(tab, "BOAWAITA")
+  for run in [(9, "LE"), (11, "YES")] {
+    tab.click(square(run.0))
+    type_keys(tab, run.1)
+  }
+}
+
 pub fn rub_out(tab: BrowserTab) {
   for label in ["Rub out every letter", "Rub out"] { tab.click(label) }
 }

@@ -1,5 +1,8 @@
 import test_tabs { BrowserTab, css, open_tab, wait }
-import ../player { board, lifts, remark, square, squares_with, type_keys }
+import ../player {
+  board, crossed, fill_all_but_b, lifts, remark, small_letters, square, squares_with, strike,
+  type_keys,
+}
 import ../rules/alphabet { feet, strokes_of }
 import ../rules/strokes { path }
 
@@ -56,6 +59,37 @@ test "a lift goes by the right letters that are in, and ignores the wrong ones" 
   type_keys(tab, typed)
   lift(tab)
   expect lifts(tab) == ["Row 4, column {column}: ankles"]
+}
+
+test "a lift doesn't count struck wrong letters, and ignores a strike on the right one" {
+  (struck, raised, left) = each(
+    ("KMN", "Row 1, column 2: ankles", "AHR"),
+    ("K", "Row 4, column 1: ankles", "AHMNR"),
+    ("R", "Row 4, column 4: ankles", "AHM"),
+    ("AHMR", "Row 4, column 4: heels", "N"),
+  )
+
+  tab = open_tab(friday)
+  strike(tab, 16, struck)
+  lift(tab)
+  expect lifts(tab) == [raised] and small_letters(tab, 16) == left
+  expect not remark(tab).contains("cleared")
+}
+
+test "a lift is refused if strikes settle the last square, and clears them if they were wrong" {
+  tab = open_tab("/")
+  fill_all_but_b(tab)
+  strike(tab, 8, "D")
+  lift(tab)
+  expect remark(tab).starts_with("Save it! The feet and your strikes already tell you")
+  expect tab.is_enabled("Lift the spell, 3 left")
+
+  strike(tab, 8, "DB")
+  lift(tab)
+  expect lifts(tab) == ["Row 3, column 2: waist"] and crossed(tab) == ["", "", "", ""]
+  expect remark(tab)
+    == "Up it goes! That isn’t D, so it has to be B. You’d struck that out, so I’ve cleared the strikes."
+  expect tab.is_enabled("Lift the spell, 2 left")
 }
 
 test "a lift keeps its height after rubbing out, after a reload and in another tab" {
