@@ -26,7 +26,10 @@ pub fn catch_up() {
 }
 
 pub fn record(date: time.Date, progress: Progress) {
-  @diary.change(it => it.days["{date}"] = copy progress)
+  @diary.change(it => {
+    earlier = it.days.get("{date}")?.revision else 0
+    it.days["{date}"] = Progress { ..progress, revision: earlier +% 1 }
+  })
 }
 
 fn read_diary(text: Str) -> Diary? { json.try_decode<Diary>(text) else salvage(text) }

@@ -1,6 +1,6 @@
 import test_tabs { BrowserTab, TabStorageArea, css, open_tab, wait }
 import ./player {
-  board, lifts, monday, remark, small_letters, square, squares_with, strike, type_keys,
+  board, lifts, monday, remark, small_letters, square, squares_with, storage_key, strike, type_keys,
 }
 
 with test_tabs
@@ -74,8 +74,6 @@ test "a save that can't be read gives a fresh board" {
   expect board(tab) == "D............."
 }
 
-const storage_key = "only-the-feet-show"
-
 // Monday's board with three letters and two lifts, as the first release saved it.
 const mondays_save =
   `{"fingerprint":"aae16604","entries":"BO...........S","lifted":[1,5],"is_solved":false}`
@@ -138,7 +136,9 @@ test "one day's damaged save doesn't lose another day" {
   expect board(tab) == "BO...........S"
 }
 
-const latest_save = mondays_save.replace("[1,5]", `[1,5],"heights":[8,8],"strikes":["D"]`)
+const latest_save = mondays_save
+  .replace("[1,5]", `[1,5],"heights":[8,8],"strikes":["D"]`)
+  .replace("false", `false,"revision":7`)
 
 test "whatever is in one day's save, the others are kept" (part: SavePart, junk: Junk) {
   damaged = latest_save.replace(part.text, junk.json())
@@ -158,6 +158,7 @@ table SavePart | text: Str {
   strikes      | `["D"]`
   one_strike   | `"D"`
   is_solved    | "false"
+  revision     | "7"
 }
 
 type Junk = null | number(Int) | text(Text) | list(List<Bool>) | object(Map<Text, Int>)

@@ -1,10 +1,12 @@
 import browser
+import widgets/shortcuts
 import ./rules/alphabet { Letter }
 import ./session
 
 // These keys work wherever the focus is, and bring it back to the board.
 pub fn press(event: KeyEvent) {
-  if event.in_text_field or event.ctrl or event.meta or event.alt or session.is_solved { return }
+  if event.in_text_field or event.alt or session.is_solved { return }
+  if event.ctrl or event.meta { return press_shortcut(event) }
 
   match event.key {
     "ArrowLeft" => session.follow_arrow(:across, -1)
@@ -19,6 +21,16 @@ pub fn press(event: KeyEvent) {
       letter = letter_of(event.key) else return
       if not (event.repeat and session.is_striking) { session.type_letter(letter) }
     }
+  }
+
+  claim_key(event)
+}
+
+fn press_shortcut(event: KeyEvent) {
+  match shortcuts.keys_of(event) else "" {
+    "mod+z" => session.undo()
+    "mod+shift+z" => session.redo()
+    else => return
   }
 
   claim_key(event)
@@ -50,6 +62,11 @@ pub fn return_focus(event: PointerEvent) {
   // In a short window, scrolling to the square would take the button from under the pointer.
   square = document.get_element_by_id(cursor_id()) else panic("the cursor is off the board")
   square.focus(prevent_scroll: true)
+}
+
+// A button that a key has just turned off can't keep the focus.
+pub fn leave_spent_button(event: PointerEvent) {
+  if event.click_count == 0 { focus_cursor() }
 }
 
 fn cursor_id() -> Text { "square-{session.cursor.square}" }

@@ -12,6 +12,8 @@ import ./rules/strokes { path }
 //     Y E S
 pub const monday = "BOAWAITABLEYES"
 
+pub const storage_key = "only-the-feet-show"
+
 pub fn type_keys(tab: BrowserTab, text: Str) {
   for key in text.lower_ascii().chars { tab.press("{key}") }
 }

@@ -8,7 +8,8 @@ import ./rules/cursor { Cursor, start_of }
 import ./rules/daily
 import ./rules/game { Game }
 import ./rules/grid { Direction }
-import ./rules/progress { progress_of, resume }
+import ./rules/moves { Moves, Replay }
+import ./rules/progress { Progress, progress_of, resume }
 import ./rules/review { judge }
 
 // The part of a game that isn't saved.
@@ -19,11 +20,17 @@ data News { text: Text, about: Game }
 
 var last_visit = Visit { date: calendar.date }
 pub var is_striking = false
+var moves = Moves()
+
+// What this tab last saved. Its moves can only be undone while that's still the day's save.
+var own_save: Progress? = none
+live has_newest_moves = diary.progress_on(calendar.date) == @own_save
 
 task open_day {
   restart on calendar.date
 
   @is_striking = false
+  @moves = Moves()
 }
 
 // A cursor from another day could be off this day's grid.
@@ -38,6 +45,8 @@ live puzzle = daily.puzzle_for(calendar.date)
 pub live game = resume(@puzzle, diary.progress_on(calendar.date))
 pub live cursor = @visit.cursor
 pub live is_solved = @game.is_solved()
+pub live can_undo = @has_newest_moves and @moves.can_undo(@game)
+pub live can_redo = @has_newest_moves and @moves.can_redo(@game)
 pub live slot = @cursor.slot(@puzzle.grid)
 pub live unlisted_slots = @puzzle.grid.slots.filter(it => judge(@game, it) == :unlisted)
 
@@ -96,8 +105,18 @@ pub fn delete() {
 pub fn rub_out() {
   var next = latest_game()
   next.rub_out()
-  save(next)
+  finish_move(next)
   move_to(Cursor {})
+}
+
+pub fn undo() {
+  var next = latest_game()
+  if @moves.undo(edit next) is some(replay) { finish_replay(next, replay) }
+}
+
+pub fn redo() {
+  var next = latest_game()
+  if @moves.redo(edit next) is some(replay) { finish_replay(next, replay) }
 }
 
 pub action lift() {
@@ -134,9 +153,8 @@ fn say(text: Str) { move_to(@cursor, news: News { text, about: @game }) }
 fn enter(entry: Letter?) {
   var next = latest_game()
   if next.is_solved() { return }
-  move_to(@cursor)
   next.enter(@cursor.square, entry)
-  save(next)
+  finish_move(next)
 }
 
 // Which way it goes depends on what the player saw, even if this tab has missed another's moves.
@@ -148,22 +166,38 @@ fn strike(letter: Letter) {
   var next = latest_game()
   if next.is_solved() or not next.puzzle.options[@cursor.square].has(letter) { return }
   if not next.strike(@cursor.square, letter) { return say(remarks.last_letter(letter)) }
-  move_to(@cursor)
-  save(next)
+  finish_move(next)
 }
 
 fn bring_back(wanted: [Letter]) {
   var next = latest_game()
   if next.is_solved() { return }
-  move_to(@cursor)
   next.bring_back(@cursor.square, wanted)
-  save(next)
+  finish_move(next)
 }
 
 // Every move starts from this.
 fn latest_game() -> Game {
   diary.catch_up()
+  if not @has_newest_moves { @moves = Moves() }
   @game
 }
 
-fn save(next: Game) { diary.record(calendar.date, progress_of(next)) }
+fn finish_move(next: Game) {
+  move_to(@cursor)
+  @moves.record(@game, next, @cursor)
+  save(next)
+}
+
+fn finish_replay(next: Game, replay: Replay) {
+  news = News { text: remarks.strikes_stay_cleared, about: next }
+  move_to(replay.cursor, news: if replay.has_cleared { news } else { none })
+  save(next)
+}
+
+// A press that changes nothing isn't saved, since that would end another tab's Undo.
+fn save(next: Game) {
+  if next == @game { return }
+  diary.record(calendar.date, progress_of(next))
+  @own_save = diary.progress_on(calendar.date)
+}

@@ -26,7 +26,7 @@ test "lookalikes are struck and brought back, all but the last, and outlast a re
 
   type_keys(tab, "M")
   tab.reload()
-  expect small_letters(tab, 0) == "HM" and not is_striking(tab)
+  expect small_letters(tab, 0) == "HM" and not is_striking(tab) and tab.is_disabled("Undo")
 }
 
 test "a screen reader is told what's struck, and what an empty square has left" {

@@ -7,7 +7,8 @@ import ./height { Height }
 import ./puzzle { Puzzle }
 
 // `entries` has a dot for each empty square. `heights` has how much now shows of each square in
-// `lifted`, and `strikes` has each square's struck letters. Earlier versions saved neither.
+// `lifted`, and `strikes` has each square's struck letters. Earlier versions saved neither. The diary
+// counts a day's saves in `revision`, so that a tab can tell if the board was changed and put back.
 pub data Progress {
   fingerprint: Text,
   entries: Text,
@@ -15,6 +16,7 @@ pub data Progress {
   heights: List<Int> = [],
   strikes: List<Text> = [],
   is_solved: Bool,
+  revision: u32 = 0,
 }
 
 Progress is Json

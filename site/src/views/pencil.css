@@ -1,5 +1,8 @@
 .pencil > button { flex: 1; touch-action: manipulation; }
 
+/* One click too many then reaches the row, which gives the focus back to the board. */
+.pencil > button:disabled { pointer-events: none; }
+
 /* Its own colors show that it's on, in a high-contrast theme too. */
 .pencil > button[aria-pressed="true"] {
   border-color: transparent;

@@ -14,5 +14,23 @@ pub view Pencil() {
     >
       <Icon name={icons.strikethrough}/>"Strike"
     </button>
+    <button
+      disabled={not session.can_undo}
+      on.click={
+        session.undo()
+        if not session.can_undo { keyboard.leave_spent_button(event) }
+      }
+    >
+      <Icon name={icons.undo_2}/>"Undo"
+    </button>
+    <button
+      disabled={not session.can_redo}
+      on.click={
+        session.redo()
+        if not session.can_redo { keyboard.leave_spent_button(event) }
+      }
+    >
+      <Icon name={icons.redo_2}/>"Redo"
+    </button>
   </div>
 }
