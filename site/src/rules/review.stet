@@ -61,6 +61,15 @@ pub proof fn plausible_board_wins(game: Game, filling: Filling) {
   prove fits(filling, game.puzzle.grid, game.puzzle.options, words)
 }
 
+// Whether a word would put a letter in a square that it's struck out of.
+pub fn uses_struck_letter(game: Game, slot: Slot, word: Word) -> Bool {
+  for i, square in slot.squares {
+    if game.strikes[square].has(word[i]) { return true }
+  }
+
+  false
+}
+
 // This is none until each of the slot's squares has a letter.
 pub fn entered_word(game: Game, slot: Slot) -> Word? {
   word = slot.squares.filter_map(square => game.entries[square])

@@ -1,5 +1,5 @@
-import test_tabs { css, open_tab }
-import ../player { board, type_keys }
+import test_tabs { BrowserTab, css, open_tab }
+import ../player { board, square, strike, type_keys }
 
 with test_tabs
 
@@ -25,4 +25,45 @@ test "it can be narrowed to the current word's feet" {
   expect tab.texts(css(".words")) == ["WAIT WATT"]
   tab.type("Starts with", "wat")
   expect tab.texts(css(".words")) == ["WATT"]
+}
+
+test "words that use a struck letter come last and crossed through, among those with the feet" {
+  tab = open_tab("/?day=2027-03-07")
+  strike(tab, 0, "AKNRX")
+  tab.press("space")
+  tab.click("Word list")
+  expect tab.count(css(".words s")) == 0
+  tab.click("Only words with the feet of 1 Down")
+  expect tab.texts(css(".words")) == ["HUM MOM MUM Struck out: ASH ASK NOR NUN RUM RUN"]
+  expect tab.texts(css(".words s")) == ["ASH ASK NOR NUN RUM RUN"]
+  tab.type("Starts with", "n")
+  expect tab.texts(css(".words")) == ["Struck out: NOR NUN"]
+}
+
+test "a strike counts in any square of the word, even on the right letter" {
+  tab = open_tab("/")
+  strike(tab, 5, "I")
+  tab.click("Word list")
+  tab.click("Only words with the feet of 4 Across")
+  expect tab.texts(css(".words")) == ["WATT Struck out: WAIT"]
+}
+
+fn is_open_at(tab: BrowserTab, length: Int) -> Bool {
+  (tab.bounding_box(css("#length-{length}")).y - tab.bounding_box(css(".pages")).y).abs() < 2.0
+}
+
+test "it opens at the words of the current word's length, and goes back to them in a search" {
+  set_time_limit(2m)
+  tab = open_tab("/?day=2027-03-07")
+  tab.resize(360, 640)
+  tab.press("space")
+  for word in [(0, "1 Down", 3), (1, "2 Down", 4), (2, "3 Down", 5)] {
+    if word.0 > 0 { tab.click(square(word.0)) }
+    expect tab.texts(css(".picker h2")) == [word.1]
+    tab.click("Word list")
+    expect is_open_at(tab, word.2) and tab.is_focused("Starts with")
+    type_keys(tab, "S")
+    expect is_open_at(tab, word.2)
+    tab.click("Close")
+  }
 }
