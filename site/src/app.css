@@ -33,3 +33,19 @@ main {
   /* The board leaves room for the picker on the same screen. */
   .stage { grid-area: auto; justify-self: center; width: min(100%, max(17rem, 100svh - 28rem)); }
 }
+
+/* A short phone has everything down to the picker on its first screen. */
+@media (max-width: 46rem) and (max-height: 45rem) {
+  .page { gap: 0.25rem; padding-top: 0.25rem; }
+  main, .desk { gap: 0.4rem; }
+  main { margin-bottom: 0.5rem; }
+}
+
+/* Strike, Undo and Redo go beside the board there, unless the phone is too narrow. */
+@media (22.5rem <= width <= 46rem) and (max-height: 45rem) {
+  main { grid-template-columns: minmax(17rem, 1fr) minmax(0, 3.6rem); }
+  main > :global(*), .stage, .desk > :global(*) { grid-column: 1 / -1; }
+  .desk { display: contents; }
+  .desk > :global(.pencil) { grid-area: 2 / 2; }
+  main:has(:global(.pencil)) > .stage { grid-area: 2 / 1; }
+}

@@ -1,5 +1,5 @@
 import test_tabs { css, open_tab }
-import ./player { board, type_keys }
+import ./player { board, small_letters, strike, type_keys }
 import ./rules/alphabet { Letter, feet }
 import ./rules/strokes { path }
 
@@ -51,7 +51,9 @@ test "the help takes no letters, and typing goes on once it's closed" {
   tab.click("How to play")
   expect tab.has_text(css("dialog"), "B and D have the same feet")
   expect tab.has_text(css("dialog"), "still possible, going by the listed words across and down")
-  type_keys(tab, "D")
+  expect tab.has_text(css("dialog"), "picking a lookalike strikes it out or brings it back")
+  expect tab.has_text(css("dialog"), "Undo takes back a move, but never a lift")
+  type_keys(tab, "D.")
   tab.press("escape")
   type_keys(tab, "B")
   expect board(tab) == "B............."
@@ -65,6 +67,31 @@ test "the largest board fits a narrow window, on one screen with its picker" {
     expect not tab.overflows_horizontally(css("html"))
     (grid, picker) = (tab.bounding_box(css(".board")), tab.bounding_box(css(".picker")))
     expect not grid.overlaps(picker) and picker.y + picker.height - grid.y < 660.0
+  }
+}
+
+test "Sunday's board and picker, Strike and Undo are all on a small phone's first screen" {
+  set_time_limit(2m)
+  tab = open_tab("/?day=2027-03-07")
+  tab.resize(360, 640)
+  strike(tab, 7, "X")
+  expect tab.texts(css(".picker h2")) == ["6 Across"] and small_letters(tab, 7) == "AHKMNR"
+  expect not tab.overflows_horizontally(css("html"))
+  expect tab.bounding_box(css(".board")).width >= 272.0
+
+  parts = [css("h1"), css(".remark"), css(".board"), css(".picker"), "Strike", "Undo", "Redo"]
+  boxes = parts.map(part => tab.bounding_box(part))
+  for i, box in boxes {
+    expect box.x >= 0.0 and box.x + box.width <= 360.0
+    expect box.y >= 0.0 and box.y + box.height <= 640.0
+    expect not boxes[..i].any(other => other.overlaps(box))
+  }
+
+  // Each letter is in the picker, and is still large enough to tap.
+  letters = tab.bounding_boxes(css(".reel button"))
+  expect letters.size == 33 and not tab.overflows_horizontally(css(".picker"))
+  for box in letters {
+    expect box.width >= 28.0 and box.height >= 32.0 and box.y + box.height <= 640.0
   }
 }
 

@@ -6,16 +6,21 @@ import ./rules/height { Height, body_part }
 import ./rules/review { judge }
 import ./wording { either }
 
-pub const striking_is_on = "Striking is on. Type or pick a letter to strike it out or bring it back."
+pub const striking_is_on =
+  "Striking is on. Type or pick a letter to strike it out or bring it back."
+
 pub const striking_is_off = "Striking is off, so letters go into their squares again."
-pub const strikes_stay_cleared = "That would strike out all that a lift has left in its square, so I’ve cleared those strikes."
+
+pub const strikes_stay_cleared =
+  "That would strike out all that a lift has left in its square, so I’ve cleared those strikes."
 
 pub fn last_letter(letter: Letter) -> Text {
   "I can’t strike out {either([letter])}. It’s the last letter left, and this square has to be something."
 }
 
 pub fn nothing_to_lift(game: Game) -> Text {
-  has_strikes = game.squares().any(it => not game.is_restored(it) and not game.strikes[it].is_empty())
+  has_strikes =
+    game.squares().any(it => not game.is_restored(it) and not game.strikes[it].is_empty())
   clues = if has_strikes { "The feet and your strikes" } else { "The feet" }
   "Save it! {clues} already tell you every letter that you still need."
 }

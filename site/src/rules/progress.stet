@@ -7,8 +7,9 @@ import ./height { Height }
 import ./puzzle { Puzzle }
 
 // `entries` has a dot for each empty square. `heights` has how much now shows of each square in
-// `lifted`, and `strikes` has each square's struck letters. Earlier versions saved neither. The diary
-// counts a day's saves in `revision`, so that a tab can tell if the board was changed and put back.
+// `lifted`, and `strikes` has each square's struck letters. Earlier versions saved neither. The
+// diary counts a day's saves in `revision`, so that a tab can tell if the board was changed and put
+// back.
 pub data Progress {
   fingerprint: Text,
   entries: Text,

@@ -42,14 +42,13 @@ small {
   color: #4b3d78;
   font-size: var(--number-size);
   font-weight: 600;
-  line-height: 1.1;
+  line-height: 1;
 }
 
-/* The small letters fill the mist below the number. One alone fits beside the number, which it has
-   to when the mist is up at the shoulders. */
+/* The small letters fill the mist below the number. */
 .unstruck {
   position: absolute;
-  inset: calc(3% + 1.1 * var(--number-size)) 0 calc(100% - var(--hem) + 1px);
+  inset: calc(3% + var(--number-size)) 0 calc(100% - var(--hem) + 1px);
   container-type: size;
   display: grid;
   grid-template-columns: repeat(var(--columns), auto);
@@ -57,7 +56,8 @@ small {
   color: #35217f;
 }
 
-.unstruck.alone { top: 0; }
+/* From the waist up there's only one, and no room there. In the middle it would join an I's stem. */
+.unstruck.in-corner { top: 1px; right: 12%; justify-content: end; }
 
 .unstruck b {
   width: 0.95em;

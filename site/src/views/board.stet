@@ -1,10 +1,12 @@
 import ../keyboard
 import ../rules/alphabet { Letter, feet, spell, strokes_of }
-import ../rules/height { top_of }
+import ../rules/height { Height, top_of }
 import ../rules/review
 import ../rules/strokes { Stroke, path }
 import ../session
 import ../wording
+
+const waist = 8
 
 pub view Board() {
   grid = session.game.puzzle.grid
@@ -48,7 +50,7 @@ view Square(square: Int) {
   >
     <span class="mist"></span>
     if puzzle.grid.number_at(square) is some(number) { <small>"{number}"</small> }
-    if not small.is_empty() { <SmallLetters letters={small}/> }
+    if not small.is_empty() { <SmallLetters letters={small} height={height}/> }
     if session.game.entries[square] is some(letter) {
       <Ink class="entry" strokes={strokes_of(letter)} key={letter}/>
     }
@@ -56,12 +58,12 @@ view Square(square: Int) {
   </button>
 }
 
-view SmallLetters(letters: [Letter]) {
+view SmallLetters(letters: [Letter], height: Height) {
   rows = if letters.size > 4 { 2 } else { 1 }
 
   <span
     class="unstruck"
-    class.alone={letters.size == 1}
+    class.in-corner={height >= waist}
     style.--rows={rows}
     style.--columns={letters.size.ceil_div(rows)}
   >

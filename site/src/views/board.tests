@@ -1,4 +1,5 @@
 import test_tabs { css, open_tab }
+import ../player { storage_key }
 
 with test_tabs
 
@@ -22,6 +23,38 @@ test "Saturday's squares are in their places, with the mist at each one's height
     "2 2 2 2 - -",
     "2 2 2 - - -",
   ]
+}
+
+// Sunday's first M, first O and last T are lifted to one height, and each has a letter struck.
+fn save_at(height: Int) -> Text {
+  strikes = `"H","U",` + `"",`.repeat(19) + `"I"`
+  `{"days":{"2027-03-07":{"fingerprint":"960015ea","entries":"","is_solved":false,`
+    + `"lifted":[0,1,21],"heights":[`
+    + "{height},{height},{height}"
+    + `],"strikes":[`
+    + strikes
+    + "]}}}"
+}
+
+test "small letters can be read at any height, in the mist and clear of the square's number" {
+  set_time_limit(2m)
+  tab = open_tab("/?day=2027-03-07")
+  tab.resize(each(360, 1280), 640)
+  for height in 1..=9 {
+    tab.store(:unsent, storage_key, save_at(height))
+    for square in if height < 8 { [0, 1, 21][..] } else { [1, 21][..] } {
+      mist = tab.bounding_box(css("#square-{square} .mist"))
+      number = tab.bounding_box(css("#square-{square} small"))
+      for box in tab.bounding_boxes(css("#square-{square} .unstruck b")) {
+        expect box.x >= mist.x and box.x + box.width <= mist.x + mist.width
+        expect box.y >= mist.y and box.y + box.height <= mist.y + mist.height
+        expect not box.overlaps(number)
+
+        // A letter's box is 0.95 of its font's size across, so this is a font of 9 pixels.
+        expect box.width >= 8.55
+      }
+    }
+  }
 }
 
 fn whole(number: F64) -> Int { number.round().to_int() else panic("it isn't a number") }

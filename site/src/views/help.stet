@@ -26,7 +26,18 @@ pub view Help(on.close) {
         "A lift goes to the square with the most letters still possible, going by the listed words "
         "across and down that fit the feet and the letters you have right. It shows just enough to "
         "rule out at least half of the wrong ones. If the words settle every square, it counts "
-        "lookalikes instead."
+        "lookalikes instead. It never counts a wrong letter that you’ve struck."
+      </li>
+      <li>
+        <strong>"Strike out what you’ve ruled out. "</strong>
+        "While Strike is on, typing or picking a lookalike strikes it out or brings it back, and "
+        <kbd>"Delete"</kbd>" brings back all of the square’s. An empty square shows the rest, small, "
+        "and one always has to be left. The full stop key turns striking on and off."
+      </li>
+      <li>
+        <strong>"Undo takes back a move, "</strong>
+        "but never a lift, until you reload or open another day. "<kbd>"Ctrl+Z"</kbd>" undoes and "
+        <kbd>"Ctrl+Shift+Z"</kbd>" redoes, with "<kbd>"Cmd"</kbd>" on a Mac."
       </li>
       <li><strong>"Less shows each day, "</strong>"from Monday’s shins to Sunday’s soles."</li>
     </ul>

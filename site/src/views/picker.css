@@ -72,3 +72,18 @@ h2 { margin: 0; font-size: 1.3rem; }
   .reels { --row: 2.05rem; }
   .reel button { font-size: 1.45rem; }
 }
+
+/* On a short phone, a square's letters run on into a second column after four. */
+@media (max-width: 46rem) and (max-height: 45rem) {
+  .picker { gap: 0.15rem; padding: 0.25rem 0.25rem 0.3rem; }
+  h2, .verdict { line-height: 1.25; }
+  .reels { gap: 0.3rem; min-height: calc(min(var(--rows), 4) * var(--row) + 4px); }
+  .reel button { min-width: 0; }
+
+  .reel {
+    flex-basis: 4.5rem;
+    grid: repeat(min(var(--letters), 4), var(--row)) / auto-flow 1fr;
+    padding: 1px;
+    border-color: var(--edge);
+  }
+}

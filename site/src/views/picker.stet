@@ -12,7 +12,12 @@ pub view Picker() {
   // Every word gets room for the tallest column, so that nothing below jumps about.
   rows = session.game.puzzle.options.map(it => it.size).max() else 1
 
-  <section class="panel picker" class.striking={session.is_striking} aria-label="Current word" on.click={keyboard.return_focus(event)}>
+  <section
+    class="panel picker"
+    class.striking={session.is_striking}
+    aria-label="Current word"
+    on.click={keyboard.return_focus(event)}
+  >
     <header>
       <button class="ghost icon" aria-label="Previous word" on.click={session.previous_word()}>
         <Icon name={icons.chevron_left}/>
@@ -36,7 +41,11 @@ pub view Picker() {
 view Reel(square: Int) {
   puzzle = session.game.puzzle
 
-  <div class="reel" class.has-cursor={session.cursor.square == square}>
+  <div
+    class="reel"
+    class.has-cursor={session.cursor.square == square}
+    style.--letters={puzzle.options[square].size}
+  >
     for letter in puzzle.options[square] {
       <button
         class="plain"

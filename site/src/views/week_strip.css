@@ -44,3 +44,7 @@ small { color: inherit; font-size: 0.75rem; white-space: nowrap; }
   .day { font-size: 0.85rem; }
   small { font-size: 0.66rem; }
 }
+
+@media (max-width: 46rem) and (max-height: 45rem) {
+  .day { gap: 0; padding: 0.4rem 0 0.2rem; }
+}
