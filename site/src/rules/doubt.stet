@@ -32,6 +32,8 @@ spec fn slot_allows(game: Game, slot: Slot, square: Int, letter: Letter) -> Bool
 
 // Whether a word that fits has this letter there, both across and down.
 spec fn is_still_possible(game: Game, square: Int, letter: Letter) -> Bool {
+  opaque
+
   suits(game, square, letter)
     and every slot in game.puzzle.grid.slots { slot_allows(game, slot, square, letter) }
 }
@@ -95,6 +97,11 @@ fn lookalikes_left(game: Game, square: Int) -> List<Letter> {
 
   right = game.puzzle.answer[square]
   unstruck = game.unstruck(square)
+  prove every letter: Letter {
+    suits(game, square, letter)
+      == (letter == right or (not game.is_restored(square) and unstruck.has(letter)))
+  }
+
   letters.filter(
     letter => letter == right or (not game.is_restored(square) and unstruck.has(letter))
   )
@@ -114,16 +121,22 @@ fn still_possible(game: Game, square: Int, alike: [List<Letter>]) -> List<Letter
   allowed = game.puzzle.grid.slots.map(slot => allowed_by(game, slot, square, alike))
   prove every letter: Letter {
     is_still_possible(game, square, letter)
-      == (suits(game, square, letter) and allowed.all(it => it.has(letter)))
+      == (alike[square].has(letter) and allowed.all(it => it.has(letter)))
   }
 
+  prove every letter: Letter { alike[square].has(letter) == suits(game, square, letter) }
+  prove suits(game, square, game.puzzle.answer[square])
+  prove every it in allowed { it.has(game.puzzle.answer[square]) }
   prove is_still_possible(game, square, game.puzzle.answer[square])
+  prove letters.has(game.puzzle.answer[square])
+  kept = alike[square].filter(letter => allowed.all(it => it.has(letter)))
+  prove every letter: Letter { kept.has(letter) == is_still_possible(game, square, letter) }
   proof filter_same(
     letters,
-    letter => alike[square].has(letter) and allowed.all(it => it.has(letter)),
+    letter => kept.has(letter),
     letter => is_still_possible(game, square, letter),
   )
-  letters.filter(letter => alike[square].has(letter) and allowed.all(it => it.has(letter)))
+  letters.filter(letter => kept.has(letter))
 }
 
 // The letters that a slot's fitting words have in a square, or any letter if it isn't in the slot.

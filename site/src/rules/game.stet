@@ -38,6 +38,8 @@ pub fn Game.new(take puzzle: Puzzle) -> Game {
 }
 
 pub fn Game.is_blank(self) -> Bool {
+  claim result == every square, entry in @entries { entry is none and @strikes[square].is_empty() }
+
   @entries.all(it => it is none) and @strikes.all(it => it.is_empty())
 }
 
@@ -64,6 +66,11 @@ pub spec fn Game.only_marked(self, square: Int, was: Game) -> Bool {
 }
 
 pub fn Game.unstruck(self, square: Int) -> List<Letter> {
+  require 0 <= square < @entries.size
+  claim every letter: Letter {
+    result.has(letter) == (@puzzle.options[square].has(letter) and not @strikes[square].has(letter))
+  }
+
   @puzzle.options[square].filter(letter => not @strikes[square].has(letter))
 }
 
@@ -310,7 +317,17 @@ pub fn Game.repeat_lift(edit self, square: Int, reached: Height?) {
 }
 
 fn Game.lift_at(edit self, square: Int, height: Height) {
-  require @lifts_left() > 0
+  require @lifts_left() > 0 and 0 <= square < @entries.size and height >= @puzzle.heights[square]
+  spec was = old self
+  claim @lifted == was.lifted + [square] and @entries == was.entries
+  claim @puzzle.grid == was.puzzle.grid and @puzzle.answer == was.puzzle.answer
+  claim every other, from in was.puzzle.heights {
+    @puzzle.heights[other] == if other == square { height } else { from }
+  }
+
+  claim every other, struck in was.strikes {
+    @strikes[other] == if other == square { @tidied(square, struck) } else { struck }
+  }
 
   struck = replace(edit @strikes[square], [])
   @puzzle.raise(square, height)

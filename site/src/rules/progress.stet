@@ -1,7 +1,7 @@
 // A game in the form that's saved. The puzzle itself isn't, since it can be made again from its
 // date.
 import json { Json }
-import ./alphabet { Letter, spell }
+import ./alphabet { Letter }
 import ./game { Game }
 import ./height { Height }
 import ./puzzle { Puzzle }
@@ -27,8 +27,17 @@ spec fn Progress.letter_at(self, square: Int) -> Letter? {
 }
 
 fn Progress.struck_at(self, square: Int) -> List<Letter> {
-  text = @strikes.get(square) else return []
-  text.bytes.filter_map(byte => Letter.of(byte))
+  letters_in(@strikes.get(square) else "")
+}
+
+fn letters_in(text: Str) -> List<Letter> { text.bytes.filter_map(byte => Letter.of(byte)) }
+
+fn text_of(struck: [Letter]) -> Text {
+  claim letters_in(result) == struck
+
+  var text = ""
+  for letter in struck { text.push(u8(letter)) }
+  text
 }
 
 spec fn Progress.has_lifts_of(self, game: Game) -> Bool {
@@ -53,7 +62,7 @@ pub fn progress_of(game: Game) -> Progress {
     entries,
     lifted: game.lifted,
     heights: game.lifted.map(square => Int(game.puzzle.heights[square])),
-    strikes: game.strikes.map(struck => spell(struck)),
+    strikes: game.strikes.map(struck => text_of(struck)),
     is_solved: game.is_solved(),
   }
 }
@@ -84,6 +93,10 @@ pub fn resume(take puzzle: Puzzle, saved: Progress?) -> Game {
     every square, struck in result.strikes {
       struck == result.tidied(square, own.struck_at(square))
     }
+  }
+
+  claim if saved is some(own) and own.strikes.is_empty() {
+    every struck in result.strikes { struck.is_empty() }
   }
 
   // Each lift comes back at the height that it reached.

@@ -31,7 +31,8 @@ pub view Help(on.close) {
       <li>
         <strong>"Strike out what you’ve ruled out. "</strong>
         "While Strike is on, typing or picking a lookalike strikes it out or brings it back, and "
-        <kbd>"Delete"</kbd>" brings back all of the square’s. An empty square shows the rest, small, "
+        <kbd>"Delete"</kbd>
+        " brings back all of the square’s. An empty square shows the rest, small, "
         "and one always has to be left. The full stop key turns striking on and off."
       </li>
       <li>
