@@ -124,11 +124,7 @@ fn still_possible(game: Game, square: Int, alike: [List<Letter>]) -> List<Letter
       == (alike[square].has(letter) and allowed.all(it => it.has(letter)))
   }
 
-  prove every letter: Letter { alike[square].has(letter) == suits(game, square, letter) }
-  prove suits(game, square, game.puzzle.answer[square])
-  prove every it in allowed { it.has(game.puzzle.answer[square]) }
   prove is_still_possible(game, square, game.puzzle.answer[square])
-  prove letters.has(game.puzzle.answer[square])
   kept = alike[square].filter(letter => allowed.all(it => it.has(letter)))
   prove every letter: Letter { kept.has(letter) == is_still_possible(game, square, letter) }
   proof filter_same(
