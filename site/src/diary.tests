@@ -109,6 +109,30 @@ test "a save from before strikes opens with its letters, its lifts at their heig
   expect lifts(tab) == ["Row 1, column 3: head", "Row 2, column 3: waist"]
 }
 
+test "a save from before the added words keeps its letters, strikes and lift, and can be won" {
+  tab = open_tab("/?day=2027-03-05")
+  save = `{"fingerprint":"eb2e460f","entries":"CAMP.................","lifted":[13],"heights":[5],`
+    + `"strikes":["","","","","","","","","","","","","","","","","AK","","","",""],`
+    + `"is_solved":false,"revision":7}`
+  tab.store(:unsent, storage_key, diary_with("2027-03-05", save))
+  tab.reload()
+  expect board(tab) == "CAMP................." and lifts(tab) == ["Row 4, column 1: ankles"]
+  expect small_letters(tab, 16) == "HMNR" and tab.is_enabled("Lift the spell, 2 left")
+  type_keys(tab, "CAMPALOESNOOPHOURENDS")
+  expect tab.is_visible("The spell is broken")
+}
+
+test "on a day that now shows more, a save keeps its letters and its lift, and its strikes are tidied" {
+  tab = open_tab("/?day=2027-03-08")
+  save = `{"fingerprint":"5f8681d6","entries":"BOAFUND.......","lifted":[12],"heights":[8],`
+    + `"strikes":["","","","","","","","","","","","D","",""],"is_solved":false,"revision":9}`
+  tab.store(:unsent, storage_key, diary_with("2027-03-08", save))
+  tab.reload()
+  expect board(tab) == "BOAFUND......." and lifts(tab) == ["Row 4, column 2: waist"]
+  expect tab.name_of(square(11)) == "Row 4, column 1: empty, with the feet of D"
+  expect tab.is_enabled("Lift the spell, 2 left")
+}
+
 test "the first release's board outlasts playing another day, and can be added to or rubbed out" {
   tab = open_tab("/?day=2027-03-02")
   tab.store(:local, storage_key, diary_with("2027-03-01", mondays_save), is_heard: false)

@@ -74,9 +74,11 @@ fn written(puzzle: Puzzle) -> Text {
   "{rows.map(row => row.join("")).join(" ")} {puzzle.heights.map(it => "{it}").join("")}"
 }
 
-fn puzzle_on(date: Str) -> Text {
-  written(puzzle_for(time.Date.parse(date) else panic("it isn't a date")))
+fn puzzle_of(date: Str) -> Puzzle {
+  puzzle_for(time.Date.parse(date) else panic("it isn't a date"))
 }
+
+fn puzzle_on(date: Str) -> Text { written(puzzle_of(date)) }
 
 // People have played and saved these puzzles. If either of the next two tests fails, the change has
 // given a date another puzzle, and would throw away its saved boards.
@@ -94,12 +96,32 @@ test puzzle_on {
   "9999-12-31" => "#PLUS #LARK TANGY ONCE# NEED# 333333333333333333333"
 }
 
+// On these days an added word makes a second filling, so one square shows more than it first did.
+const raised_since: List<(Text, Text)> = [
+  ("#BOA FUND ARCS DYE# 77777777777777", "#BOA FUND ARCS DYE# 77777777777877"),
+  (
+    "##LAY #MEME HOMES UPON# MEN## 5555555555555555555",
+    "##LAY #MEME HOMES UPON# MEN## 5555555555555555855",
+  ),
+  (
+    "CAP### ORES## PEAKS# #AREAS ##LIFE ###NET 111111111111111111111111",
+    "CAP### ORES## PEAKS# #AREAS ##LIFE ###NET 511111111111111111111111",
+  ),
+]
+
 // Nothing proves that the search for a puzzle ends, so this tries every shape with every batch.
 test "every day of a year gets a puzzle of its own, and the one that it has always had" {
   set_time_limit(5m)
   puzzles = january(1).through(time.Date { year: 2028, month: 1, day: 6 }).map(puzzle_for)
   expect Set.of(puzzles.map(it => it.answer)).size == 53 * 7
-  expect codec.hex(sha256.sha256(puzzles.map(written).join("\n")))
+  var year = puzzles.map(written).join("\n")
+  for change in raised_since {
+    (before, now) = change
+    expect year.contains(now)
+    year = year.replace(now, before)
+  }
+
+  expect codec.hex(sha256.sha256(year))
     == "410101dde14201256477ec7353d3f8a27446e67ad75b3ff8033efe594b4887d8"
 }
 
@@ -115,4 +137,20 @@ test "a square that needs some of its extra height keeps just that much" {
 // An earlier try for this date was thrown away, but would have passed with less extra height.
 test "taking height back doesn't change which answer a date gets" {
   expect puzzle_on("2036-02-18").starts_with("#HIS MIST ONLY ODE#")
+}
+
+test "a plain count finds one filling on days when an added word would have made a second" {
+  date = each("2026-11-16", "2027-03-08", "2027-04-28", "2027-12-26", "2024-09-05")
+  expect count_fillings(puzzle_of(date)) == 1
+}
+
+// No heights at all would give these two a single filling within their day's limits.
+test "a date keeps its answer, though ruling out an added word leaves too few words in doubt" {
+  expect puzzle_on("2016-01-06") == "##EBB #TALE FATED AXED# DIN## 5555555555555555855"
+  expect count_needing_crossings(puzzle_of("2016-01-06")) == 4
+}
+
+test "a date keeps its answer, though ruling out an added word shows too much on average" {
+  expect puzzle_on("2579-04-03")
+    == "###FAD ##AIRY ##FLEE MATE## AGED## NOR### 8282222222262222222222"
 }

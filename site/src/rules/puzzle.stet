@@ -19,11 +19,16 @@ pub type Puzzle {
     @options[square] == lookalikes_of(letter, @heights[square])
   }
   claim fits(@answer, @grid, @options, words)
-  claim is_only_fit(@answer, @grid, @options)
+  claim is_only_fit(@answer, @grid, @options, words)
 
-pub spec fn is_only_fit(answer: [Letter], grid: Grid, options: [List<Letter>]) -> Bool {
+pub spec fn is_only_fit(
+  answer: [Letter],
+  grid: Grid,
+  options: [List<Letter>],
+  among: [Word],
+) -> Bool {
   every filling: Filling {
-    if fits(filling, grid, options, words) { filling == answer }
+    if fits(filling, grid, options, among) { filling == answer }
   }
 }
 
@@ -36,29 +41,48 @@ pub spec fn Puzzle.needs_height(self, square: Int) -> Bool {
   }
 }
 
-// Hides the answer above `showing`, and then reveals extra height until no other filling fits.
+// Hides the answer above these heights, and then reveals extra until no other filling fits.
 // Returns none if the answer isn't a crossword of listed words.
-pub fn cast_spell(grid: Grid, answer: Filling, showing: Height) -> Puzzle? {
+pub fn cast_spell(grid: Grid, answer: Filling, from: [Height]) -> Puzzle? {
+  require from.size == answer.size
   claim (result is not none) == is_crossword(answer, grid)
   claim if result is some(puzzle) {
-    puzzle.grid == grid and puzzle.answer == answer and every it in puzzle.heights { it >= showing }
+    puzzle.grid == grid
+      and puzzle.answer == answer
+      and every square, it in puzzle.heights { it >= from[square] }
   }
 
   // Nothing extra is revealed if there was no doubt to settle.
-  claim if result is some(puzzle) and is_only_fit(answer, grid, options_at(answer, showing)) {
-    every it in puzzle.heights { it == showing }
+  claim if result is some(puzzle) and is_only_fit(answer, grid, options_at(answer, from), words) {
+    puzzle.heights == from
   }
 
   if not is_crossword(answer, grid) { return none }
-  var heights = List.filled(answer.size, showing)
-  var options = options_at(answer, showing)
-  while solver.find_rival(answer, grid, options, words) is some(rival) {
+  heights = settling_heights(grid, answer, from, words)
+  Puzzle { grid, answer, heights, options: options_at(answer, heights) }
+}
+
+// Raises squares from these heights until no other filling of these words fits.
+pub fn settling_heights(
+  grid: Grid,
+  answer: Filling,
+  from: [Height],
+  among: [Word],
+) -> List<Height> {
+  require from.size == answer.size == grid.places.size
+  claim result.size == from.size and every square, it in result { it >= from[square] }
+  claim is_only_fit(answer, grid, options_at(answer, result), among)
+  claim if is_only_fit(answer, grid, options_at(answer, from), among) { result == from }
+
+  var heights: List<Height> = from
+  var options = options_at(answer, from)
+  while solver.find_rival(answer, grid, options, among) is some(rival) {
     square = easiest_to_tell(answer, rival)
     heights[square] = telling_height(answer[square], rival[square], heights[square])
     options[square] = lookalikes_of(answer[square], heights[square])
   }
 
-  Puzzle { grid, answer, heights, options }
+  heights
 }
 
 pub fn is_crossword(filling: [Letter], grid: Grid) -> Bool {
@@ -71,8 +95,10 @@ pub fn is_crossword(filling: [Letter], grid: Grid) -> Bool {
     and grid.slots.all(slot => words.has(slot.squares.map(square => filling[square])))
 }
 
-pub fn options_at(answer: [Letter], height: Height) -> List<List<Letter>> {
-  answer.map(letter => lookalikes_of(letter, height))
+pub fn options_at(answer: [Letter], heights: [Height]) -> List<List<Letter>> {
+  require heights.size == answer.size
+
+  List.filled_by(answer.size, square => lookalikes_of(answer[square], heights[square]))
 }
 
 // Of the squares where two fillings differ, the one whose letters part nearest the ground.

@@ -2,7 +2,8 @@ import ./alphabet { spell }
 import ./word_list { word_of }
 
 fn cast(picture: Str, answer: Str, showing: Height) -> Puzzle {
-  cast_spell(Grid(picture), word_of(answer), showing) else panic("it isn't a crossword")
+  cast_spell(Grid(picture), word_of(answer), List.filled(answer.size, showing))
+    else panic("it isn't a crossword")
 }
 
 fn heights_of(puzzle: Puzzle) -> List<Int> { puzzle.heights.map(it => Int(it)) }
@@ -24,7 +25,8 @@ test "a crossing can make the extra height unnecessary" {
 }
 
 test "an answer that isn't made of listed words is refused" {
-  expect cast_spell(Grid("..."), word_of(each("WEX", "WEBS", "")), 3) is none
+  answer = word_of(each("WEX", "WEBS", ""))
+  expect cast_spell(Grid("..."), answer, List.filled(answer.size, Height(3))) is none
 }
 
 test "raising a square narrows its options" {

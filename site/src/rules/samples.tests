@@ -9,7 +9,8 @@ import ./week { Weekday }
 import ./word_list { word_of }
 
 pub fn game_of(picture: Str, answer: Str, showing: Height) -> Game {
-  Game(cast_spell(Grid(picture), word_of(answer), showing) else panic("it isn't a crossword"))
+  heights = List.filled(answer.size, showing)
+  Game(cast_spell(Grid(picture), word_of(answer), heights) else panic("it isn't a crossword"))
 }
 
 // WEB across and BOX down, with only their soles showing, but for the toes of the X.

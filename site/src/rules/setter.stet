@@ -3,7 +3,7 @@ import random { Rng }
 import ./alphabet { Letter, letters }
 import ./grid { Grid }
 import ./solver { Filling }
-import ./word_list { words }
+import ./word_list { answer_words }
 
 // A search that goes badly at first seldom recovers, so it only tries a few words in each slot.
 const tries_per_slot = 3
@@ -13,8 +13,8 @@ type LetterSet = u32
 
 const any_letter: LetterSet = (1 << 26) - 1
 
-// What could still go in each square, and in each slot. A word is known by its position in the
-// list.
+// What could still go in each square, and in each slot. A word is known by its position in
+// `answer_words`.
 data Draft { letters: List<LetterSet>, choices: List<List<Int>> }
 
 // A small grid has few enough fillings that chance would repeat one within a year. So the words are
@@ -41,7 +41,7 @@ pub fn fill(grid: Grid, batch: Int, edit rng: Rng) -> Filling {
 }
 
 fn words_of_length(length: Int) -> List<Int> {
-  List.filled_by(words.size, i => i).filter(i => words[i].size == length)
+  List.filled_by(answer_words.size, i => i).filter(i => answer_words[i].size == length)
 }
 
 fn Draft.finish(self, grid: Grid, edit rng: Rng) -> Draft? {
@@ -82,11 +82,11 @@ fn Draft.settle(edit self, grid: Grid, changed: Int) -> Bool {
 // Returns the squares that lost a letter.
 fn Draft.narrow(edit self, slot: Int, squares: [Int]) -> List<Int> {
   allowed = squares.map(square => @letters[square])
-  @choices[slot].retain(choice => uses_only(words[choice], allowed))
+  @choices[slot].retain(choice => uses_only(answer_words[choice], allowed))
 
   var used = List.filled(squares.size, u32(0))
   for choice in @choices[slot] {
-    for i, letter in words[choice] { used[i] |= only(letter) }
+    for i, letter in answer_words[choice] { used[i] |= only(letter) }
   }
 
   var narrowed = List<Int>()

@@ -1,28 +1,28 @@
-ACE ACT ADD ADO ADS AGE AGO AID AIL AIM AIR ALE ALL AMP AND ANT ANY APE APP APT ARC ARE ARK ARM
-ART ASH ASK ATE AWE AXE AYE
+ACE ACT ADD ADO ADS AGE AGO AHA AID AIL AIM AIR ALE ALL AMP AND ANT ANY APE APP APT ARC ARE ARK
+ARM ART ASH ASK ASP ATE AWE AXE AYE
 BAD BAG BAN BAR BAT BAY BED BEE BEG BET BIB BID BIG BIN BIT BOA BOB BOG BOO BOW BOX BOY BRA BUD
 BUG BUN BUS BUT BUY BYE
 CAB CAN CAP CAR CAT COB COD COG CON COO COP COT COW COY CRY CUB CUD CUE CUP CUT
 DAB DAD DAM DAY DEN DEW DID DIE DIG DIM DIN DIP DOE DOG DON DOT DRY DUB DUD DUE DUG DUO DYE
-EAR EAT EBB EEL EGG EGO ELF ELK ELM EMU END ERA ERR EVE EWE EYE
-FAD FAN FAR FAT FAX FED FEE FEN FEW FEZ FIB FIG FIN FIR FIT FIX FLU FLY FOE FOG FOR FOX FRY FUN
-FUR
+EAR EAT EBB EEL EGG EGO ELF ELK ELM EMU END EON ERA ERR EVE EWE EYE
+FAB FAD FAN FAR FAT FAX FED FEE FEN FEW FEZ FIB FIG FIN FIR FIT FIX FLU FLY FOE FOG FOR FOX FRY
+FUN FUR
 GAG GAP GAS GEL GEM GET GIG GIN GNU GOD GOO GOT GUM GUN GUT GUY GYM
 HAD HAG HAM HAS HAT HAY HEM HEN HER HEW HEX HEY HID HIM HIP HIS HIT HOE HOG HOP HOT HOW HUB HUE
-HUG HUM HUT
+HUG HUH HUM HUT
 ICE ICY ILL IMP INK INN ION IRE IRK ITS IVY
 JAB JAM JAR JAW JAY JET JIG JOB JOG JOT JOY JUG JUT
 KEG KEY KID KIN KIT
 LAB LAD LAG LAP LAW LAX LAY LED LEG LET LID LIE LIP LIT LOB LOG LOT LOW LUG
 MAD MAN MAP MAR MAT MAY MEN MET MID MIX MOB MOM MOO MOP MOW MUD MUG MUM
 NAB NAG NAP NAY NET NEW NIB NIL NIP NOD NOR NOT NOW NUN NUT
-OAF OAK OAR OAT ODD ODE OFF OIL OLD ONE OPT ORB ORE OUR OUT OWE OWL OWN
+OAF OAK OAR OAT ODD ODE OFF OHM OIL OLD ONE OPT ORB ORE OUR OUT OWE OWL OWN
 PAD PAL PAN PAR PAT PAW PAY PEA PEG PEN PEP PER PET PEW PIE PIG PIN PIP PIT PLY POD POP POT PRO
 PRY PUB PUG PUN PUP PUT
 RAG RAM RAN RAP RAT RAW RAY RED REF REV RIB RID RIG RIM RIP ROB ROD ROE ROT ROW RUB RUE RUG RUM
 RUN RUT RYE
-SAD SAG SAP SAT SAW SAY SEA SEE SET SEW SHE SHY SIN SIP SIR SIT SIX SKI SKY SLY SOB SON SOW SOY
-SPA SPY STY SUB SUE SUM SUN
+SAD SAG SAP SAT SAW SAY SEA SEE SET SEW SHE SHY SIN SIP SIR SIT SIX SKI SKY SLY SOB SON SOP SOW
+SOY SPA SPY STY SUB SUE SUM SUN
 TAB TAD TAG TAN TAP TAR TAX TEA TEE TEN THE TIE TIN TIP TOE TON TOO TOP TOT TOW TOY TRY TUB TUG
 TWO
 URN USE

@@ -95,6 +95,40 @@ test "it says how the word stands" {
   expect heading(tab)[1] == "The R has the wrong feet."
 }
 
+test "an added word isn't orange, and the cursor moves on from it" {
+  tab = open_tab("/?day=2027-03-07")
+  type_keys(tab, "ASP")
+  expect board(tab).starts_with("ASP.") and squares_with(tab, "unlisted") == []
+  expect heading(tab)[0] == "4 Across"
+
+  tab.click(square(0))
+  type_keys(tab, "ASF")
+  expect squares_with(tab, "unlisted") == [0, 1, 2]
+  expect heading(tab) == ["1 Across", "ASF isn’t in the word list."]
+}
+
+test "an added word is listed on a past date too" {
+  tab = open_tab("/?day=2027-01-06")
+  tab.click(square(16))
+  expect heading(tab)[0] == "7 Across"
+  type_keys(tab, "FAB")
+  expect board(tab).ends_with(".FAB") and tab.count(css(".unlisted, .wrong-feet")) == 0
+}
+
+test "an added word still topples on the wrong feet" {
+  tab = open_tab("/?day=2027-03-01")
+  type_keys(tab, "EON")
+  expect squares_with(tab, "wrong-feet") == [0, 2]
+}
+
+test "a filling with an added word is marked where the square now shows more" {
+  tab = open_tab("/?day=2027-03-08")
+  type_keys(tab, "BOAFUNDARCSBYE")
+  expect squares_with(tab, "wrong-feet") == [11]
+  tab.click("Row 4, column 1: D")
+  expect tab.is_visible("The spell is broken")
+}
+
 test "each column marks as much of its letters as its square shows" {
   tab = open_tab("/")
   tab.click("Lift the spell, 3 left")

@@ -46,6 +46,13 @@ test "lifts go to the squares that their words leave in doubt" {
     == ["Row 1, column 2: ankles", "Row 1, column 4: socks", "Row 4, column 4: ankles"]
 }
 
+// The rows are ATE, ALOE, CRAWL, AIRS and RAM. AHA across and OHM down leave a square A, H or R.
+test "a lift counts the added words" {
+  tab = open_tab("/?day=2027-02-24")
+  lift(tab)
+  expect lifts(tab) == ["Row 5, column 2: socks"]
+}
+
 test "the apprentice and the picker name lookalikes, even those that the words rule out" {
   tab = open_tab(friday)
   lift(tab)

@@ -7,7 +7,7 @@ test "the list can be searched, without typing on the board" {
   tab = open_tab("/")
   tab.click("Word list")
   expect tab.texts(css(".pages h3")).map(it => it.lower_ascii())
-    == ["442 words of 3 letters", "1,750 words of 4 letters", "2,742 words of 5 letters"]
+    == ["449 words of 3 letters", "1,750 words of 4 letters", "2,742 words of 5 letters"]
 
   type_keys(tab, "fee")
   expect tab.texts(css(".words")) == ["FEE", "FEED FEEL FEES FEET", "FEEDS FEELS"]
@@ -15,6 +15,21 @@ test "the list can be searched, without typing on the board" {
   expect tab.is_visible("None of these words starts with “QX”.")
   tab.click("Close")
   expect board(tab) == ".............." and tab.count(css(".pages")) == 0
+}
+
+test "the added words are found in their places among the rest" {
+  tab = open_tab("/?day=2027-03-07")
+  tab.click("Word list")
+  for run in ["AGO AHA AID", "END EON ERA", "EYE FAB FAD", "HUG HUH HUM", "SON SOP SOW"] {
+    expect tab.texts(css(".words"))[0].contains(run)
+  }
+
+  tab.type("Starts with", "AS")
+  expect tab.texts(css(".words"))[0] == "ASH ASK ASP"
+  for search in [("OH", "OHM"), ("EO", "EON")] {
+    tab.type("Starts with", search.0)
+    expect tab.texts(css(".words")) == [search.1]
+  }
 }
 
 test "it can be narrowed to the current word's feet" {
@@ -34,7 +49,7 @@ test "words that use a struck letter come last and crossed through, among those 
   tab.click("Word list")
   expect tab.count(css(".words s")) == 0
   tab.click("Only words with the feet of 1 Down")
-  expect tab.texts(css(".words")) == ["HUM MOM MUM Struck out: ASH ASK NOR NUN RUM RUN"]
+  expect tab.texts(css(".words")) == ["HUH HUM MOM MUM Struck out: ASH ASK NOR NUN RUM RUN"]
   expect tab.texts(css(".words s")) == ["ASH ASK NOR NUN RUM RUN"]
   tab.type("Starts with", "n")
   expect tab.texts(css(".words")) == ["Struck out: NOR NUN"]
