@@ -283,8 +283,9 @@ pub spec fn Game.counted_lookalikes(self, start: Puzzle) -> Bool {
   }
 }
 
-// Redoes a lift from a saved game, unless it's off the grid or one too many. If the save has no
-// height that it could have reached, it counts lookalikes, as lifts did before heights were saved.
+// Redoes a lift from a saved game, unless it's off the grid or one too many. Its square may have
+// been given more height since then, to rule out an added word. If the save has no height for it,
+// it counts lookalikes, as lifts did before heights were saved.
 pub fn Game.repeat_lift(edit self, square: Int, reached: Height?) {
   spec is_allowed = 0 <= square < old @entries.size and old @lifted.size < 3
   claim @lifted == if is_allowed { old @lifted + [square] } else { old @lifted }
@@ -300,8 +301,8 @@ pub fn Game.repeat_lift(edit self, square: Int, reached: Height?) {
   claim every other, was in old @puzzle.heights {
     if other != square or not is_allowed {
       @puzzle.heights[other] == was
-    } else if reached is some(height) and height >= was {
-      @puzzle.heights[other] == height
+    } else if reached is some(height) {
+      @puzzle.heights[other] == max(height, was)
     }
   }
 
@@ -311,8 +312,8 @@ pub fn Game.repeat_lift(edit self, square: Int, reached: Height?) {
 
   if not 0 <= square < @entries.size or @lifts_left() == 0 { return }
   match reached {
-    some(height) if height >= @puzzle.heights[square] => @lift_at(square, height)
-    else => @lift_at(square, @lifted_height(square, @puzzle.options[square]))
+    some(height) => @lift_at(square, max(height, @puzzle.heights[square]))
+    none => @lift_at(square, @lifted_height(square, @puzzle.options[square]))
   }
 }
 

@@ -46,6 +46,10 @@ spec fn Progress.has_lifts_of(self, game: Game) -> Bool {
     and every i, square in game.lifted { @heights[i] == game.puzzle.heights[square] }
 }
 
+spec fn Progress.has_lifted_to(self, square: Int, height: Height) -> Bool {
+  @lifted.has(square) and every i, it in @lifted { it != square or @heights.get(i) == Int(height) }
+}
+
 pub fn progress_of(game: Game) -> Progress {
   claim result.fingerprint == fingerprint_of(game.puzzle.answer)
   claim result.has_lifts_of(game) and result.is_solved == game.is_solved()
@@ -106,6 +110,15 @@ pub fn resume(take puzzle: Puzzle, saved: Progress?) -> Game {
     }
   }
 
+  // Even if the puzzle has been given extra height since, a lift shows just the higher of the two.
+  claim if is_own and saved is some(own) and own.lifted == result.lifted {
+    every square, height in result.puzzle.heights {
+      every reached: Height {
+        if own.has_lifted_to(square, reached) { height == max(reached, start.heights[square]) }
+      }
+    }
+  }
+
   // An earlier version's lifts all counted lookalikes, and come back as high as they were.
   claim if is_own and saved is some(own) and own.heights.is_empty() {
     result.counted_lookalikes(start)
@@ -146,7 +159,7 @@ pub proof fn comes_back_as_saved(game: Game, start: Puzzle) {
   }
 }
 
-// A change to the word list gives a date a new puzzle, which mustn't get the old one's letters.
+// A change to the answer words gives a date a new puzzle, which mustn't get the old one's letters.
 fn fingerprint_of(answer: [Letter]) -> Text {
   var hash = u32(0)
   for letter in answer { hash = (hash *% 31) +% u32(letter) }

@@ -1,4 +1,6 @@
+import time
 import ./alphabet { letters, spell }
+import ./daily
 import ./samples { game_of, game_on, typed, web_and_box }
 import ./word_list { word_of, words }
 
@@ -56,10 +58,18 @@ test "an edited save's strikes are tidied at the height of its lifts" {
 
 test "an edited height is kept if a lift could reach it, and raises no other square" {
   (heights, reached): (List<Int>, Int) =
-    each(([9], 9), ([10, 10, 10, 10, 10], 10), ([3], 3), ([2], 7), ([11], 7), ([-1], 7), ([], 7))
+    each(([9], 9), ([10, 10, 10, 10, 10], 10), ([3], 3), ([2], 3), ([11], 7), ([-1], 7), ([], 7))
   fresh = game_of("... ##. ##.", "WEBOX", 3)
   game = resume(fresh.puzzle, Progress { ..progress_of(fresh), lifted: [3], heights })
   expect game.lifted == [3] and game.puzzle.heights.map(it => Int(it)) == [3, 3, 3, reached, 3]
+}
+
+// This day's A began at the soles, and now shows its socks to rule out an added word.
+test "a lift that's now below its square's extra height stays spent, and shows no more than that" {
+  puzzle = daily.puzzle_for(time.Date { year: 2691, month: 7, day: 19 })
+  saved = Progress { ..progress_of(Game(puzzle)), lifted: [9], heights: [5] }
+  game = resume(puzzle, saved)
+  expect puzzle.heights[9] == 6 and game.lifted == [9] and game.puzzle == puzzle
 }
 
 test "a lift that's off the grid takes its height with it" {
