@@ -31,20 +31,27 @@ main {
   .label { display: none; }
 
   /* The board leaves room for the picker on the same screen. */
-  .stage { grid-area: auto; justify-self: center; width: min(100%, max(17rem, 100svh - 28rem)); }
+  .stage {
+    --reserved: 28rem;
+    grid-area: auto;
+    justify-self: center;
+    width: min(100%, max(17rem, 100svh - var(--reserved)));
+  }
 }
 
-/* A short phone has everything down to the picker on its first screen. */
-@media (max-width: 46rem) and (max-height: 45rem) {
+/* A phone has everything down to Strike and Undo on its first screen, even with a long remark. */
+@media (max-width: 46rem) and (max-height: 60rem) {
   .page { gap: 0.25rem; padding-top: 0.25rem; }
   main, .desk { gap: 0.4rem; }
   main { margin-bottom: 0.5rem; }
+  .stage { --reserved: 26.125rem; }
 }
 
-/* Strike, Undo and Redo go beside the board there, unless the phone is too narrow. */
-@media (22.5rem <= width <= 46rem) and (max-height: 45rem) {
+/* On a short phone, the board can be larger with Strike, Undo and Redo beside it. */
+@media (22.5rem <= width <= 46rem) and (max-height: 47.5rem) and (aspect-ratio > 12 / 23) {
   main { grid-template-columns: minmax(17rem, 1fr) minmax(0, 3.6rem); }
   main > :global(*), .stage, .desk > :global(*) { grid-column: 1 / -1; }
+  .stage { --reserved: 23rem; }
   .desk { display: contents; }
   .desk > :global(.pencil) { grid-area: 2 / 2; }
   main:has(:global(.pencil)) > .stage { grid-area: 2 / 1; }

@@ -1,5 +1,5 @@
-import test_tabs { css, open_tab }
-import ./player { board, small_letters, strike, type_keys }
+import test_tabs { BrowserTab, css, open_tab }
+import ./player { board, remark, small_letters, strike, type_keys }
 import ./rules/alphabet { Letter, feet }
 import ./rules/strokes { path }
 
@@ -70,28 +70,56 @@ test "the largest board fits a narrow window, on one screen with its picker" {
   }
 }
 
-test "Sunday's board and picker, Strike and Undo are all on a small phone's first screen" {
+fn expect_on_first_screen(tab: BrowserTab, width: Int, height: Int) {
+  expect not tab.overflows_horizontally(css("html"))
+  parts = [css("h1"), css(".remark"), css(".board"), css(".picker"), "Strike", "Undo", "Redo"]
+  boxes = parts.map(part => tab.bounding_box(part))
+  for i, box in boxes {
+    expect box.x >= 0.0 and box.x + box.width <= F64(width)
+    expect box.y >= 0.0 and box.y + box.height <= F64(height)
+    expect not boxes[..i].any(other => other.overlaps(box))
+  }
+
+  // Each letter is in the picker, and is still large enough to tap.
+  expect not tab.overflows_horizontally(css(".picker"))
+  for box in tab.bounding_boxes(css(".reel button")) {
+    expect box.width >= 28.0 and box.height >= 32.0 and box.y + box.height <= F64(height)
+  }
+}
+
+test "Sunday's board and picker, Strike and Undo are all on a phone's first screen" {
   set_time_limit(2m)
   tab = open_tab("/?day=2027-03-07")
   tab.resize(360, 640)
   strike(tab, 7, "X")
   expect tab.texts(css(".picker h2")) == ["6 Across"] and small_letters(tab, 7) == "AHKMNR"
-  expect not tab.overflows_horizontally(css("html"))
-  expect tab.bounding_box(css(".board")).width >= 272.0
+  expect tab.count(css(".reel button")) == 33
 
-  parts = [css("h1"), css(".remark"), css(".board"), css(".picker"), "Strike", "Undo", "Redo"]
-  boxes = parts.map(part => tab.bounding_box(part))
-  for i, box in boxes {
-    expect box.x >= 0.0 and box.x + box.width <= 360.0
-    expect box.y >= 0.0 and box.y + box.height <= 640.0
-    expect not boxes[..i].any(other => other.overlaps(box))
+  phones = [(360, 640, 272), (360, 740, 320), (375, 812, 350), (390, 844, 365), (430, 932, 405)]
+  for phone in phones {
+    (width, height, least_board) = phone
+    tab.resize(width, height)
+    expect_on_first_screen(tab, width, height)
+    expect tab.bounding_box(css(".board")).width >= F64(least_board)
   }
+}
 
-  // Each letter is in the picker, and is still large enough to tap.
-  letters = tab.bounding_boxes(css(".reel button"))
-  expect letters.size == 33 and not tab.overflows_horizontally(css(".picker"))
-  for box in letters {
-    expect box.width >= 28.0 and box.height >= 32.0 and box.y + box.height <= 640.0
+// The heights include those on each side of where the buttons go below the board.
+test "they fit in between too, with the longest remark, and the board grows with the height" {
+  set_time_limit(2m)
+  width = each(360, 390, 430)
+  tab = open_tab("/?day=2027-03-07")
+  tab.resize(width, 640)
+  expect remark(tab).starts_with("Oops.")
+  var least_board = 272.0
+  for height in [640, 667, 689, 690, 720, 721, 747, 748, 760, 761, 844, 932] {
+    tab.resize(width, height)
+    expect_on_first_screen(tab, width, height)
+
+    // A grid's column can come out a 64th of a pixel wider.
+    board_width = tab.bounding_box(css(".board")).width.floor()
+    expect board_width >= least_board
+    least_board = board_width
   }
 }
 

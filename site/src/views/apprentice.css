@@ -54,7 +54,7 @@ svg { flex: none; width: 5.6rem; overflow: visible; }
   .remark { padding: 0.45rem 0.7rem; font-size: 0.92rem; }
 }
 
-@media (max-width: 46rem) and (max-height: 45rem) {
+@media (max-width: 46rem) and (max-height: 60rem) {
   .apprentice { min-height: 4rem; }
   svg { width: 3.1rem; }
   .remark { padding: 0.3rem 0.6rem; font-size: 0.88rem; line-height: 1.25; }

@@ -12,7 +12,7 @@
 }
 
 /* app.css puts them beside the board on a short phone. */
-@media (22.5rem <= width <= 46rem) and (max-height: 45rem) {
+@media (22.5rem <= width <= 46rem) and (max-height: 47.5rem) and (aspect-ratio > 12 / 23) {
   .pencil { flex-flow: column; justify-content: end; }
   .pencil > button { flex: 0 0 4rem; flex-direction: column; gap: 0.2rem; padding: 0; font-size: 0.85rem; }
 }

@@ -73,8 +73,8 @@ h2 { margin: 0; font-size: 1.3rem; }
   .reel button { font-size: 1.45rem; }
 }
 
-/* On a short phone, a square's letters run on into a second column after four. */
-@media (max-width: 46rem) and (max-height: 45rem) {
+/* On a phone, a square's letters run on into a second column after four. */
+@media (max-width: 46rem) and (max-height: 60rem) {
   .picker { gap: 0.15rem; padding: 0.25rem 0.25rem 0.3rem; }
   h2, .verdict { line-height: 1.25; }
   .reels { gap: 0.3rem; min-height: calc(min(var(--rows), 4) * var(--row) + 4px); }

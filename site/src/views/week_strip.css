@@ -45,6 +45,6 @@ small { color: inherit; font-size: 0.75rem; white-space: nowrap; }
   small { font-size: 0.66rem; }
 }
 
-@media (max-width: 46rem) and (max-height: 45rem) {
+@media (max-width: 46rem) and (max-height: 60rem) {
   .day { gap: 0; padding: 0.4rem 0 0.2rem; }
 }
