@@ -21,7 +21,7 @@ pub view Tools() {
         keyboard.focus_cursor()
       }
     >
-      "Lift the spell"
+      <span>"Lift the spell"</span>
       <span class="stars">
         for star in 0..lifts_allowed {
           <span class.spent={star >= left}><Icon name={icons.sparkle}/></span>
