@@ -1,13 +1,15 @@
 // Makes the puzzle for a date. It's the same for everyone, since the date is the only seed.
 import random
 import time
+import ./alphabet { Letter }
 import ./grid { Grid }
 import ./height { Height, top_of }
-import ./puzzle { Puzzle, cast_spell, options_at, settling_heights }
+import ./lookalikes { look_alike, lookalikes_of }
+import ./puzzle { Puzzle, cast_spell, is_only_fit, options_at, settling_heights }
 import ./setter
-import ./solver { Filling, fits }
+import ./solver { Filling, fits, picks_from }
 import ./week { weekday_of }
-import ./word_list { answer_words, words }
+import ./word_list { added_words, answer_words, words }
 
 const waist = 8
 
@@ -20,7 +22,7 @@ pub fn puzzle_for(date: time.Date) -> Puzzle {
   }
 
   // The next two give way where an added word has to be ruled out, since the answer can't change.
-  spec is_excused = has_added_rival(result, weekday_of(date).showing)
+  spec is_excused = has_added_rival(result.answer, result.grid, weekday_of(date).showing)
 
   // Even with its extra height, a day shows less on average than the easier day before it.
   spec promised = top_of(weekday_of(date).showing)
@@ -31,37 +33,78 @@ pub fn puzzle_for(date: time.Date) -> Puzzle {
     or result.grid.slots.count(slot => result.candidates(slot).size > 1)
       >= weekday_of(date).doubtful
 
+  showing = weekday_of(date).showing
+  grid = Grid(weekday_of(date).shape)
+  (answer, heights) = choose_answer(date, grid)
+  var puzzle =
+    cast_spell(grid, answer, heights) else panic("the setter used a word that isn't listed")
+  if puzzle.heights.any(height => height > waist) {
+    panic("an added word stands like another up to the waist")
+  }
+
+  proof only_added_words_raise(answer, grid, heights, showing)
+  prove if puzzle.heights == heights { puzzle.options == options_at(answer, heights) }
+  prove if puzzle.heights == heights {
+    grid.slots.count(slot => puzzle.candidates(slot).size > 1) >= weekday_of(date).doubtful
+  }
+
+  // Doing this before the answer is chosen would give some dates another, and lose their saves.
+  puzzle.lower_toward(showing)
+  puzzle
+}
+
+// Returns a date's answer, and heights that settle it within the day's limits. This leaves out the
+// added words, or they'd give some dates another answer.
+fn choose_answer(date: time.Date, grid: Grid) -> (Filling, List<Height>) {
+  claim result.0.size == result.1.size == grid.places.size
+  claim is_only_fit(result.0, grid, options_at(result.0, result.1), answer_words)
+  claim every height in result.1 { weekday_of(date).showing <= height <= waist }
+  claim result.1.sum(top_of) < (top_of(weekday_of(date).showing) + 1) * result.1.size
+  claim count_doubtful(grid, result.0, result.1) >= weekday_of(date).doubtful
+
   weekday = weekday_of(date)
-  grid = Grid(weekday.shape)
   batch = Int(date.day_number()).floor_div(7).floor_mod(setter.batches)
   bare = List.filled(grid.places.size, weekday.showing)
   var rng = random.new(date.day_number())
   loop {
-    // An answer is judged without the added words, or they'd give some dates another one.
     answer = setter.fill(grid, batch, edit rng)
     heights = settling_heights(grid, answer, bare, answer_words)
     if not shows_only_feet(heights, weekday.showing) { continue }
-    if count_doubtful(grid, answer, heights) < weekday.doubtful { continue }
-
-    var puzzle =
-      cast_spell(grid, answer, heights) else panic("the setter used a word that isn't listed")
-    if puzzle.heights.any(height => height > waist) {
-      panic("an added word stands like another up to the waist")
-    }
-
-    // Doing this before those checks would give some dates another answer, and lose their saves.
-    puzzle.lower_toward(weekday.showing)
-    return puzzle
+    if count_doubtful(grid, answer, heights) >= weekday.doubtful { return (answer, heights) }
   }
 }
 
-// Whether a filling with an added word would fit, if no square showed more than this.
-spec fn has_added_rival(puzzle: Puzzle, showing: Height) -> Bool {
-  options = options_at(puzzle.answer, List.filled(puzzle.answer.size, showing))
+// Whether a second filling with an added word in it would fit, if no square showed more than this.
+spec fn has_added_rival(answer: Filling, grid: Grid, showing: Height) -> Bool {
+  options = answer.map(letter => lookalikes_of(letter, showing))
   any rival: Filling {
-    rival != puzzle.answer
-      and fits(rival, puzzle.grid, options, words)
-      and not fits(rival, puzzle.grid, options, answer_words)
+    rival != answer
+      and fits(rival, grid, options, words)
+      and not fits(rival, grid, options, answer_words)
+  }
+}
+
+proof fn only_added_words_raise(answer: Filling, grid: Grid, heights: [Height], showing: Height) {
+  require heights.size == answer.size and every height in heights { height >= showing }
+  require is_only_fit(answer, grid, options_at(answer, heights), answer_words)
+  claim has_added_rival(answer, grid, showing)
+    or is_only_fit(answer, grid, options_at(answer, heights), words)
+
+  // Whatever fits at these heights fits when less shows.
+  bare = answer.map(letter => lookalikes_of(letter, showing))
+  options = options_at(answer, heights)
+  prove every square, letter in answer {
+    every other: Letter {
+      if look_alike(letter, other, heights[square]) { look_alike(letter, other, showing) }
+    }
+  }
+
+  prove every square, letters in options {
+    every letter in letters { bare[square].has(letter) }
+  }
+
+  prove every rival: Filling {
+    if picks_from(rival, options) { picks_from(rival, bare) }
   }
 }
 
@@ -71,6 +114,12 @@ fn shows_only_feet(heights: [Height], showing: Height) -> Bool {
 }
 
 fn count_doubtful(grid: Grid, answer: Filling, heights: [Height]) -> Int {
+  claim result <= grid.slots.count(slot => {
+    solver.candidates(slot.squares, options_at(answer, heights), words).size > 1
+  })
+
   options = options_at(answer, heights)
-  grid.slots.count(slot => solver.candidates(slot.squares, options, answer_words).size > 1)
+  grid.slots.count(slot => {
+    solver.candidates(slot.squares, options, words).count(word => not added_words.has(word)) > 1
+  })
 }

@@ -46,10 +46,6 @@ spec fn Progress.has_lifts_of(self, game: Game) -> Bool {
     and every i, square in game.lifted { @heights[i] == game.puzzle.heights[square] }
 }
 
-spec fn Progress.has_lifted_to(self, square: Int, height: Height) -> Bool {
-  @lifted.has(square) and every i, it in @lifted { it != square or @heights.get(i) == Int(height) }
-}
-
 pub fn progress_of(game: Game) -> Progress {
   claim result.fingerprint == fingerprint_of(game.puzzle.answer)
   claim result.has_lifts_of(game) and result.is_solved == game.is_solved()
@@ -110,12 +106,13 @@ pub fn resume(take puzzle: Puzzle, saved: Progress?) -> Game {
     }
   }
 
-  // Even if the puzzle has been given extra height since, a lift shows just the higher of the two.
-  claim if is_own and saved is some(own) and own.lifted == result.lifted {
-    every square, height in result.puzzle.heights {
-      every reached: Height {
-        if own.has_lifted_to(square, reached) { height == max(reached, start.heights[square]) }
-      }
+  // If the puzzle has been given extra height since, a lifted square shows the higher of the two.
+  claim every played: Game {
+    if is_own
+        and saved is some(own)
+        and own.has_lifts_of(played)
+        and played.entries.size == start.answer.size {
+      result.lifted == played.lifted and shows_lifts_of(result, played, start)
     }
   }
 
@@ -134,10 +131,8 @@ pub fn resume(take puzzle: Puzzle, saved: Progress?) -> Game {
 
   for i, square in progress.lifted {
     invariant every played: Game {
-      if played.began_as(start) and progress.has_lifts_of(played) {
-        game.lifted == played.lifted[..i] and every it, height in game.puzzle.heights {
-          height == if game.lifted.has(it) { played.puzzle.heights[it] } else { start.heights[it] }
-        }
+      if progress.has_lifts_of(played) and played.entries.size == start.answer.size {
+        game.lifted == played.lifted[..i] and shows_lifts_of(game, played, start)
       }
     }
 
@@ -147,6 +142,13 @@ pub fn resume(take puzzle: Puzzle, saved: Progress?) -> Game {
   for square in 0..game.entries.size { game.set_strikes(square, progress.struck_at(square)) }
 
   game
+}
+
+spec fn shows_lifts_of(game: Game, played: Game, start: Puzzle) -> Bool {
+  every square, from in start.heights {
+    game.puzzle.heights[square]
+      == if game.lifted.has(square) { max(played.puzzle.heights[square], from) } else { from }
+  }
 }
 
 fn Progress.height_of_lift(self, index: Int) -> Height? { Height.of(try @heights.get(index)) }

@@ -8,7 +8,8 @@ const listing: Str = embed "words.txt"
 pub const words: List<Word> = listing.words().list().map(it => word_of(it))
 
 // These were listed after people had begun to play.
-const added_words: List<Word> = "AHA ASP EON FAB HUH OHM SOP".words().list().map(it => word_of(it))
+pub const added_words: List<Word> =
+  "AHA ASP EON FAB HUH OHM SOP".words().list().map(it => word_of(it))
 
 // The words that answers are made of. Any change to these would give most dates another answer.
 pub const answer_words: List<Word> = words.filter(word => not added_words.has(word))
