@@ -99,10 +99,6 @@ proof fn only_added_words_raise(answer: Filling, grid: Grid, heights: [Height], 
     }
   }
 
-  prove every square, letters in options {
-    every letter in letters { bare[square].has(letter) }
-  }
-
   prove every rival: Filling {
     if picks_from(rival, options) { picks_from(rival, bare) }
   }
