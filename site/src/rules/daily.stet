@@ -57,7 +57,7 @@ pub fn puzzle_for(date: time.Date) -> Puzzle {
 // added words, or they'd give some dates another answer.
 fn choose_answer(date: time.Date, grid: Grid) -> (Filling, List<Height>) {
   claim result.0.size == result.1.size == grid.places.size
-  claim is_only_fit(result.0, grid, options_at(result.0, result.1), answer_words)
+  claim is_only_fit(result.0, grid, options_at(result.0, result.1), answer_words())
   claim every height in result.1 { weekday_of(date).showing <= height <= waist }
   claim result.1.sum(top_of) < (top_of(weekday_of(date).showing) + 1) * result.1.size
   claim count_doubtful(grid, result.0, result.1) >= weekday_of(date).doubtful
@@ -65,10 +65,11 @@ fn choose_answer(date: time.Date, grid: Grid) -> (Filling, List<Height>) {
   weekday = weekday_of(date)
   batch = Int(date.day_number()).floor_div(7).floor_mod(setter.batches)
   bare = List.filled(grid.places.size, weekday.showing)
+  among = answer_words()
   var rng = random.new(date.day_number())
   loop {
-    answer = setter.fill(grid, batch, edit rng)
-    heights = settling_heights(grid, answer, bare, answer_words)
+    answer = setter.fill(grid, among, batch, edit rng)
+    heights = settling_heights(grid, answer, bare, among)
     if not shows_only_feet(heights, weekday.showing) { continue }
     if count_doubtful(grid, answer, heights) >= weekday.doubtful { return (answer, heights) }
   }
@@ -80,13 +81,13 @@ spec fn has_added_rival(answer: Filling, grid: Grid, showing: Height) -> Bool {
   any rival: Filling {
     rival != answer
       and fits(rival, grid, options, words)
-      and not fits(rival, grid, options, answer_words)
+      and not fits(rival, grid, options, answer_words())
   }
 }
 
 proof fn only_added_words_raise(answer: Filling, grid: Grid, heights: [Height], showing: Height) {
   require heights.size == answer.size and every height in heights { height >= showing }
-  require is_only_fit(answer, grid, options_at(answer, heights), answer_words)
+  require is_only_fit(answer, grid, options_at(answer, heights), answer_words())
   claim has_added_rival(answer, grid, showing)
     or is_only_fit(answer, grid, options_at(answer, heights), words)
 

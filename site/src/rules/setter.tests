@@ -1,12 +1,14 @@
 import ./grid { Direction }
 import ./week { Weekday }
+import ./word_list { answer_words }
 
 test "each day's shape is filled with answer words, and none is used twice" {
   grid = Grid(each(Weekday.all).shape)
   var rng = random.new(each(0..5))
-  filling = fill(grid, 0, edit rng)
+  words = answer_words()
+  filling = fill(grid, words, 0, edit rng)
   used = grid.slots.map(slot => slot.squares.map(square => filling[square]))
-  expect used.all(word => answer_words.has(word))
+  expect used.all(word => words.has(word))
   expect Set.of(used).size == used.size
 }
 

@@ -13,10 +13,11 @@ test "the words have three to five letters, and are in order with no repeats" {
 expect words.has(word_of("ANKLE")) and not words.has(word_of("ANKEL"))
 
 test "the list is the 4,934 words that answers have always been made of, and seven more" {
-  expect words.size == 4941 and answer_words.size == 4934
-  expect words.filter(word => not answer_words.has(word)).map(it => spell(it))
+  earlier = answer_words()
+  expect words.size == 4941 and earlier.size == 4934
+  expect words.filter(word => not earlier.has(word)).map(it => spell(it))
     == ["AHA", "ASP", "EON", "FAB", "HUH", "OHM", "SOP"]
-  expect codec.hex(sha256.sha256(answer_words.map(it => spell(it)).join(" ")))
+  expect codec.hex(sha256.sha256(earlier.map(it => spell(it)).join(" ")))
     == "17d7f625af85f2dca591efd76296a1acb8a7dc6aabba68051104c38fac3e7f11"
 }
 
