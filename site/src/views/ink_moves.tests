@@ -14,7 +14,7 @@ test "a lift uncovers more ink in its own square, on a phone too" {
   width = each(1280, 390)
   tab = open_day(7, width: width)
   var tops = List.filled(24, 1)
-  for lift in [(20, 5), (7, 6), (12, 5)] {
+  for lift in [(20, 5), (7, 6), (0, 7)] {
     tab.click(css(".lift"))
     wait(1s)
     tops[lift.0] = lift.1
