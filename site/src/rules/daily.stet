@@ -49,7 +49,13 @@ pub fn puzzle_for(date: time.Date) -> Puzzle {
   }
 
   // Doing this before the answer is chosen would give some dates another, and lose their saves.
+  spec cast = puzzle
   puzzle.lower_toward(showing)
+
+  // Hiding more leaves no fewer words in doubt.
+  prove grid.slots.count(slot => puzzle.candidates(slot).size > 1)
+    >= grid.slots.count(slot => cast.candidates(slot).size > 1)
+
   puzzle
 }
 
