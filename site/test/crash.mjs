@@ -74,6 +74,53 @@ test("a lift on another day, as soon as it shows, loses nothing", () =>
     await expectAllThePlay(tab);
   }));
 
+// Holds up the first database that the page opens, which is the one that saves come back from.
+// Others answer at once, so this also fails if reading a file stops waiting for that one.
+function stallTheDisk() {
+  const { promise, resolve } = Promise.withResolvers();
+  window.wakeTheDisk = resolve;
+  const open = IDBFactory.prototype.open;
+  IDBFactory.prototype.open = function (...args) {
+    IDBFactory.prototype.open = open;
+    const request = open.apply(this, args);
+    const putOff = (event) => {
+      event.stopImmediatePropagation();
+      promise.then(() => request.dispatchEvent(new Event("success")));
+    };
+
+    request.addEventListener("success", putOff, { once: true });
+    return request;
+  };
+}
+
+const [ctrl, shift] = [2, 8];
+const keys = [..."abcdefghijklmnopqrstuvwxyz ", "Backspace", "Delete", "Enter", "ArrowDown", "ArrowRight"];
+
+async function tryEverything(tab) {
+  for (const key of [...keys, ".", ...keys, "."]) await tab.press(key);
+  for (const modifiers of [ctrl, ctrl + shift]) await tab.press("z", modifiers);
+  await tab.ask(() => {
+    for (const control of document.querySelectorAll("button, a")) control.click();
+  });
+}
+
+for (const day of [monday, saturday, sunday]) {
+  test(`while a slow disk holds the saves, no key or control on ${day} changes any of them`, () =>
+    afterTheCrash(async (tab) => {
+      const stall = await tab.beforeEachPage(stallTheDisk);
+      await tab.open(day, ".page");
+      const end = Date.now() + 2000;
+      do await tryEverything(tab);
+      while (Date.now() < end);
+
+      await tab.ask(() => wakeTheDisk());
+      await sleep(1000);
+      await tab.send("Page.removeScriptToEvaluateOnNewDocument", stall);
+      await tab.open(sunday);
+      await expectAllThePlay(tab);
+    }));
+}
+
 test("a browser that refuses every save can be played in, and the page says so", () =>
   withBrowser(newProfile(), async (tab) => {
     await tab.beforeEachPage(() => {
