@@ -9,6 +9,10 @@
   background: none;
 }
 
+/* The wait is mostly too short to mention. */
+.waiting { margin-top: 30vh; color: var(--haze); text-align: center; animation: unseen 0.7s; }
+@keyframes unseen { from, to { opacity: 0; } }
+
 header { display: flex; align-items: center; gap: 0.5rem; }
 h1 { flex: 1; margin: 0; font-size: min((100vw - 23rem) / 14, 2.6rem); }
 header .ghost { color: var(--haze); }

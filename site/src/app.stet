@@ -23,22 +23,32 @@ claim before session.rub_out() { dialog.confirm returned true }
 
 view Page() {
   <div class="page dark" on.keydown={keyboard.press(event)}>
-    <Masthead/>
-    <WeekStrip/>
-    <main>
-      <Apprentice/>
-      <div class="stage"><Board/></div>
-      <div class="desk">
-        if session.is_solved {
-          <Finale/>
-        } else {
-          <Picker/>
-          <Pencil/>
-          <Tools/>
-        }
-      </div>
-    </main>
-    <Families height={calendar.weekday.showing}/>
+    if diary.saves == :awaited {
+      <p class="waiting" role="status">"Looking for your board…"</p>
+    } else {
+      <Masthead/>
+      if diary.saves == :out_of_reach {
+        <p class="panel" role="alert">
+          "This browser was too slow to find your boards, so nothing that you play now is saved. "
+          "Reload to try again."
+        </p>
+      }
+      <WeekStrip/>
+      <main>
+        <Apprentice/>
+        <div class="stage"><Board/></div>
+        <div class="desk">
+          if session.is_solved {
+            <Finale/>
+          } else {
+            <Picker/>
+            <Pencil/>
+            <Tools/>
+          }
+        </div>
+      </main>
+      <Families height={calendar.weekday.showing}/>
+    }
     <dialog.ConfirmDialog/>
     <toasts.ToastList/>
     <tooltips.Tooltips/>

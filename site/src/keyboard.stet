@@ -1,11 +1,12 @@
 import browser
 import widgets/shortcuts
+import ./diary
 import ./rules/alphabet { Letter }
 import ./session
 
 // These keys work wherever the focus is, and bring it back to the board.
 pub fn press(event: KeyEvent) {
-  if event.in_text_field or event.alt or session.is_solved { return }
+  if diary.saves == :awaited or event.in_text_field or event.alt or session.is_solved { return }
   if event.ctrl or event.meta { return press_shortcut(event) }
 
   match event.key {
