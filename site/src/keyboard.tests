@@ -81,3 +81,21 @@ test "typing runs on to a word that's full but wrong, before an empty one" {
   type_keys(tab, "BOA")
   expect squares_with(tab, "has-cursor") == [3]
 }
+
+test "Space turns before a letter that goes down while it's held" {
+  tab = open_tab("/?day=2027-03-07")
+  type_keys(tab, "MOP")
+  tab.click(square(0))
+  for key in ["space", "m"] { tab.key_down(key) }
+  for key in ["space", "m"] { tab.key_up(key) }
+  type_keys(tab, "OM")
+  expect board(tab) == "MOPO...M".pad_end(24, fill: '.')
+}
+
+test "holding Space turns once" {
+  tab = open_tab("/?day=2027-03-07")
+  tab.key_down("space")
+  for _ in 0..5 { tab.key_repeat("space") }
+  tab.key_up("space")
+  expect tab.texts(css(".picker h2")) == ["1 Down"] and squares_with(tab, "has-cursor") == [0]
+}
