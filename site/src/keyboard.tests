@@ -1,4 +1,4 @@
-import test_tabs { css, open_tab }
+import test_tabs { BrowserTab, css, open_tab }
 import ./player { board, monday, square, squares_with, type_keys }
 
 with test_tabs
@@ -98,4 +98,29 @@ test "holding Space turns once" {
   for _ in 0..5 { tab.key_repeat("space") }
   tab.key_up("space")
   expect tab.texts(css(".picker h2")) == ["1 Down"] and squares_with(tab, "has-cursor") == [0]
+}
+
+const board_keys = ["space", "enter", "right", "down", "backspace", "delete", ".", "b", "o"]
+
+// All that the page says, and where its cursor and its focus are.
+fn state_of(tab: BrowserTab) -> (Text, Text, Text) {
+  (tab.screen(), tab.name_of(css(".square.has-cursor")), tab.name_of(css(":focus")))
+}
+
+test "any two keys do the same when they overlap as when they're pressed in turn" {
+  set_time_limit(2m)
+  first = each(board_keys)
+  (quick, careful) = (open_tab("/"), open_tab("/", browser: "other"))
+  for second in board_keys.filter(it => it != first) {
+    for rising in [[first, second], [second, first]] {
+      for key in [first, second] {
+        quick.key_down(key)
+        careful.press(key)
+        expect state_of(quick) == state_of(careful)
+      }
+
+      for key in rising { quick.key_up(key) }
+      expect state_of(quick) == state_of(careful)
+    }
+  }
 }
