@@ -37,10 +37,14 @@ fn press_shortcut(event: KeyEvent) {
   claim_key(event)
 }
 
-// Anywhere else, Enter has to press the button that has the focus.
+// Anywhere else, Space and Enter have to press the button that has the focus.
 pub fn press_on_board(event: KeyEvent) {
-  if event.key != "Enter" { return }
-  if event.shift { session.previous_word() } else { session.next_word() }
+  match event.key {
+    " " => if not event.repeat { session.turn() }
+    "Enter" => if event.shift { session.previous_word() } else { session.next_word() }
+    else => return
+  }
+
   claim_key(event)
 }
 

@@ -57,8 +57,10 @@ pub live remark = match @visit.news {
 
 // Choosing the same square again switches between across and down.
 pub fn select(square: Int) {
-  move_to(if square == @cursor.square { @cursor.turned() } else { Cursor { ..@cursor, square } })
+  if square == @cursor.square { turn() } else { move_to(Cursor { ..@cursor, square }) }
 }
+
+pub fn turn() { move_to(@cursor.turned()) }
 
 pub fn follow_arrow(direction: Direction, steps: Int) {
   move_to(@cursor.after_arrow(@puzzle.grid, direction, steps))

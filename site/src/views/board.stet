@@ -19,6 +19,8 @@ pub view Board() {
     aria-label="Crossword"
     style.--side={grid.side}
     on.keydown={keyboard.press_on_board(event)}
+    // Some browsers would click the square as Space comes up, and so turn a second time.
+    on.keyup={if event.key == " " { event.prevent_default() }}
   >
     for square in 0..grid.places.size { <Square square={square}/> }
   </div>
