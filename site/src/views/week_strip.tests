@@ -69,3 +69,15 @@ test "today is the player's own date, and a date's puzzle is the same everywhere
   type_keys(tab, monday)
   expect tab.is_visible("The spell is broken")
 }
+
+test "Enter moves on after a click on a day, but presses a link that was reached by Tab" {
+  tab = open_tab("/?day=2027-03-06")
+  tab.click("Sunday, Mar 7")
+  tab.press("enter")
+  expect tab.texts(css(".picker h2")) == ["4 Across"] and squares_with(tab, "has-cursor") == [3]
+
+  for _ in 0..8 { tab.press("shift+tab") }
+  expect tab.is_focused("Earlier week")
+  for _ in 0..2 { tab.press("enter") }
+  expect tab.address() == "/?day=2027-02-21"
+}
