@@ -1,5 +1,6 @@
 import browser
 import widgets/shortcuts
+import ./calendar
 import ./diary
 import ./rules/alphabet { Letter }
 import ./session
@@ -59,12 +60,23 @@ fn claim_key(event: KeyEvent) {
 
 pub fn focus_cursor() { Window.focus(cursor_id()) }
 
-// A button that kept the focus after a click would be pressed again by Space or Enter.
-pub fn return_focus(event: PointerEvent) {
-  // A key's press counts no clicks, and someone who tabbed to the button keeps their place.
-  if event.click_count == 0 { return }
+// However a day is opened, the keys go to its board, unless they're on a link that Tab reached.
+task follow_day {
+  run while diary.saves != :awaited
+  restart on calendar.date
 
-  // In a short window, scrolling to the square would take the button from under the pointer.
+  await next_draw()
+  if document.query_selector("a:focus-visible") is none { focus_without_scrolling() }
+}
+
+// A button or link that kept the focus after a click would be pressed again by Space or Enter.
+pub fn return_focus(event: PointerEvent) {
+  // A key's press counts no clicks, and someone who tabbed there keeps their place.
+  if event.click_count > 0 { focus_without_scrolling() }
+}
+
+// In a short window, scrolling to the square would take a control from under the pointer.
+fn focus_without_scrolling() {
   square = document.get_element_by_id(cursor_id()) else panic("the cursor is off the board")
   square.focus(prevent_scroll: true)
 }

@@ -4,6 +4,7 @@ import locale
 import time
 import ../calendar
 import ../diary
+import ../keyboard
 import ../rules/height { body_part }
 import ../rules/week { weekday_of }
 import ./glyph { Lettering }
@@ -29,7 +30,15 @@ pub view WeekStrip() {
 
 view Step(label: Str, date: time.Date?, children: view()) {
   if date is some(day) {
-    <a class="step" href="?day={day}" aria-label={label} data-tip={label}>children()</a>
+    <a
+      class="step"
+      href="?day={day}"
+      aria-label={label}
+      data-tip={label}
+      on.click={keyboard.return_focus(event)}
+    >
+      children()
+    </a>
   } else {
     <span class="step">children()</span>
   }
@@ -46,6 +55,7 @@ view Day(date: time.Date) {
     href="?day={date}"
     aria-label="{weekday.title}, {when}{if is_solved { ", restored" } else { "" }}"
     aria-current={if date == calendar.date { "page" }}
+    on.click={keyboard.return_focus(event)}
   >
     <Lettering text={weekday.title.first_bytes(3).upper_ascii()} height={weekday.showing}/>
     <small>{when}<span class="part">" · {body_part(weekday.showing)}"</span></small>

@@ -1,4 +1,4 @@
-import test_tabs { css, open_blank_tab, open_tab, wait }
+import test_tabs { css, open_blank_tab, open_tab, role, wait }
 import ../player { board, monday, remark, square, squares_with, type_keys }
 
 with test_tabs
@@ -77,7 +77,7 @@ test "Enter moves on after a click on a day, but presses a link that was reached
   expect tab.texts(css(".picker h2")) == ["4 Across"] and squares_with(tab, "has-cursor") == [3]
 
   for _ in 0..8 { tab.press("shift+tab") }
-  expect tab.is_focused("Earlier week")
+  expect tab.is_focused(role(:link, "Earlier week"))
   for _ in 0..2 { tab.press("enter") }
   expect tab.address() == "/?day=2027-02-21"
 }
