@@ -1,5 +1,5 @@
 import test_tabs { css, open_tab }
-import ../player { monday, remark, square, type_keys }
+import ../player { is_striking, monday, remark, square, type_keys }
 
 with test_tabs
 
@@ -51,4 +51,13 @@ test "after any move in another tab, the apprentice speaks of the board as it is
   said = remark(tab)
   for _ in 0..2 { tab.click(css(".square.has-cursor")) }
   expect said == remark(tab)
+}
+
+test "the apprentice doesn't say that striking is on after another day has turned it off" {
+  tab = open_tab("/?day=2027-03-07")
+  type_keys(tab, "MOP")
+  for target in [square(1), "Strike", "Saturday, Mar 6", "Sunday, Mar 7"] { tab.click(target) }
+  expect not is_striking(tab) and not remark(tab).contains("Striking is on")
+  tab.click("Strike")
+  expect is_striking(tab) and remark(tab).contains("Striking is on")
 }
