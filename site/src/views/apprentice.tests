@@ -1,4 +1,4 @@
-import test_tabs { css, open_tab }
+import test_tabs { BrowserTab, css, open_tab }
 import ../player { is_striking, monday, remark, square, type_keys }
 
 with test_tabs
@@ -60,4 +60,78 @@ test "the apprentice doesn't say that striking is on after another day has turne
   expect not is_striking(tab) and not remark(tab).contains("Striking is on")
   tab.click("Strike")
   expect is_striking(tab) and remark(tab).contains("Striking is on")
+}
+
+// Checks each sentence against the rest of the page, and fails on one that it doesn't know.
+fn expect_true_remark(tab: BrowserTab) {
+  said = remark(tab)
+  cursor = tab.name_of(css(".square.has-cursor"))
+  feet = (cursor.cut_text("the feet of ").1 else panic("it has no feet")).cut_text(", and your").0
+  is_won = tab.count(css(".board.solved")) == 1
+  expect said.starts_with("You did it!") == is_won
+  if is_won { return }
+
+  is_true = match said.words().list()[..3].join(" ") {
+    "Striking is on." => is_striking(tab)
+    "Striking is off," => not is_striking(tab)
+    "Oops. I’ve vanished" => tab.count(css(".entry, .unstruck")) == 0
+    "Every square is" => tab.count(css(".entry")) == tab.count(css(".square"))
+    "Those feet belong" => said.contains(" to {feet}. ")
+    "I’d know those" => said.contains(" Only {feet} stands")
+    "More of this" => said.ends_with(" It’s {feet}.")
+    "Up it goes!" => said.contains(" be {feet}.") and tab.count(css(".has-cursor.lifted")) == 1
+    "Save it! The" => tab.is_enabled(css(".lift"))
+    "I can’t strike" => tab.count(css(".reel.has-cursor button:not(.struck)")) == 1
+    else => false
+  }
+
+  expect is_true
+}
+
+// Each of these leaves the apprentice with something to say.
+type Start = fresh | typed | striking | not_striking | last_letter | lifted | lift_refused | won
+
+fn Start.reach(self, tab: BrowserTab) {
+  match self {
+    :fresh => {}
+    :typed => type_keys(tab, "B")
+    :striking => type_keys(tab, "B.")
+    :not_striking => type_keys(tab, "B..")
+    :last_letter => type_keys(tab, ".BD")
+    :lifted => tab.click(css(".lift"))
+    :lift_refused => {
+      type_keys(tab, "BOAWAITABLEYE")
+      tab.click(css(".lift"))
+    }
+    :won => type_keys(tab, monday)
+  }
+}
+
+type Change = key(Text) | other_day | reload | other_tab
+
+const changes: List<Change> = [:other_day, :reload, :other_tab]
+  + [".", "o", "space", "enter", "backspace", "ctrl+z"].map(key => Change.key(key))
+
+test "whatever the apprentice has said, and whatever changes next, the remark is true of the page" {
+  (start, change) = (each(Start.all), each(changes))
+  tab = open_tab("/")
+  start.reach(tab)
+  expect_true_remark(tab)
+  match change {
+    :key(key) => tab.press(key)
+    :other_day => {
+      tab.click("Saturday, Mar 6")
+      expect_true_remark(tab)
+      tab.back()
+    }
+    :reload => tab.reload()
+    :other_tab => {
+      other = open_tab("/")
+      other.press("d")
+      expect_true_remark(tab)
+      other.press("ctrl+z")
+    }
+  }
+
+  expect_true_remark(tab)
 }
