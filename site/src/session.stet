@@ -31,6 +31,7 @@ task open_day {
 
   @is_striking = false
   @moves = Moves()
+  @last_visit.news = none
 }
 
 // A cursor from another day could be off this day's grid.
