@@ -163,18 +163,24 @@ test "going back while the question is open doesn't rub out another day" {
   expect board(tab) == "BOA..........."
 }
 
-test "the lift button's label and its three stars fit inside it on the narrowest phones" {
+fn expect_lift_fits(tab: BrowserTab, width: Int, height: Int) {
+  tab.resize(width, height)
+  expect not tab.overflows_horizontally(css("html"))
+  button = tab.bounding_box(css(".lift"))
+  parts = tab.bounding_boxes(css(".lift > span:first-child, .lift svg"))
+  expect parts.size == 4 and tab.texts(css(".lift")) == ["Lift the spell"]
+  for box in parts {
+    expect box.x >= button.x + 8.0 and box.x + box.width <= button.x + button.width - 8.0
+    expect box.y >= button.y + 8.0 and box.y + box.height <= button.y + button.height - 8.0
+  }
+}
+
+test "the lift button's label and its three stars fit inside it on phones and small tablets" {
   set_time_limit(2m)
   tab = open_tab("/?day=2027-03-07")
-  for width in [320, 359] {
-    tab.resize(width, 568)
-    expect not tab.overflows_horizontally(css("html"))
-    button = tab.bounding_box(css(".lift"))
-    parts = tab.bounding_boxes(css(".lift > span:first-child, .lift svg"))
-    expect parts.size == 4 and tab.texts(css(".lift")) == ["Lift the spell"]
-    for box in parts {
-      expect box.x >= button.x + 8.0 and box.x + box.width <= button.x + button.width - 8.0
-      expect box.y >= button.y + 8.0 and box.y + box.height <= button.y + button.height - 8.0
-    }
+  for size in [
+    (320, 568), (359, 568), (360, 640), (740, 360), (744, 1133), (768, 1024), (800, 1280),
+  ] {
+    expect_lift_fits(tab, size.0, size.1)
   }
 }
