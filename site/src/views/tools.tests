@@ -184,3 +184,11 @@ test "the lift button's label and its three stars fit inside it on phones and sm
     expect_lift_fits(tab, size.0, size.1)
   }
 }
+
+// The page grows no wider after 1,024.
+test "they fit at every width" {
+  set_time_limit(5m)
+  from = 320 + 180 * each(0..4)
+  tab = open_tab("/?day=2027-03-07")
+  for width in from..from + 180 { expect_lift_fits(tab, width, 640) }
+}
