@@ -28,8 +28,12 @@ pub view Tools() {
         }
       </span>
     </button>
-    <button on.click={@is_book_open = true}><Icon name={icons.book_open}/>"Word list"</button>
-    <RubOut/>
+    <div class="actions others">
+      <button class="book" on.click={@is_book_open = true}>
+        <Icon name={icons.book_open}/>"Word list"
+      </button>
+      <RubOut/>
+    </div>
     if @is_book_open { <WordBook on.close={@is_book_open = false}/> }
   </div>
 }
