@@ -144,6 +144,37 @@ test "a plain count finds one filling on days when an added word would have made
   expect count_fillings(puzzle_of(date)) == 1
 }
 
+test "the dates from 2026 to 2035 that an added word unsettles keep their answers and heights" {
+  (date, puzzle) = each(
+    ("2026-11-16", "#YAK HOLE UGLY MAY# 77787777777877"),
+    ("2027-03-08", "#BOA FUND ARCS DYE# 77777777777877"),
+    ("2027-04-28", "##LAY #MEME HOMES UPON# MEN## 5555555555555555855"),
+    ("2027-12-26", "CAP### ORES## PEAKS# #AREAS ##LIFE ###NET 511111111111111111111111"),
+    ("2028-12-20", "##WHY #TREE FAIRS ACNE# DOG## 5555555855555555855"),
+    ("2029-01-13", "###FAR ##LILY ##AXLE CAGE## OWED## PER### 2222222222252522222222"),
+    ("2032-05-03", "#FAD RUBY ISLE BEE# 77877777777777"),
+    ("2032-11-19", "#ARCS #MAUL HURRY USES# MERE# 333333333333333338333"),
+    ("2035-12-22", "###FAD ##DATA ##ICED PORT## RUGS## ORE### 8282222222222222222222"),
+  )
+
+  expect puzzle_on(date) == puzzle
+}
+
+// The claims excuse a date that an added word unsettles. This excuses none, and tries every date,
+// since the next word to be added will unsettle others.
+test "no date from 2026 to 2035 is past its limit on height, or on words that need their crossings" {
+  set_time_limit(5m)
+  year = each(2026..=2035)
+  for date in time.Date { year, month: 1, day: 1 }.through(time.Date { year, month: 12, day: 31 }) {
+    (puzzle, since_monday) = (puzzle_for(date), date.weekday() - 1)
+
+    // Monday shows 7 units of each letter, and each later day one fewer.
+    is_too_high = puzzle.heights.sum(top_of) >= (8 - since_monday) * puzzle.heights.size
+    is_too_plain = count_needing_crossings(puzzle) < 3 + since_monday
+    expect ("{date}", is_too_high, is_too_plain) == ("{date}", false, false)
+  }
+}
+
 // No heights at all would give these two a single filling within their day's limits.
 test "a date keeps its answer, though ruling out an added word leaves too few words in doubt" {
   expect puzzle_on("2016-01-06") == "##EBB #TALE FATED AXED# DIN## 5555555555555555855"
