@@ -80,3 +80,17 @@ test "a day that opens with its cursor where it was left has the keys there" {
   expect squares_with(tab, "has-cursor") == [23]
   expect_keys_on_board(tab)
 }
+
+// The last three leave Saturday's cursor where it is, and Delete changes nothing at all.
+test "a day keeps its cursor while another is only looked at, and loses it to any press there" {
+  tab = open_tab("/?day=2027-03-07")
+  tab.click(square(23))
+  for day in ["Saturday, Mar 6", "Sunday, Mar 7"] { tab.click(day) }
+  expect squares_with(tab, "has-cursor") == [23]
+
+  tab.click("Saturday, Mar 6")
+  tab.press(each("enter", "left", ".", "delete"))
+  tab.click("Sunday, Mar 7")
+  expect squares_with(tab, "has-cursor") == [0] and tab.is_focused(square(0))
+  expect tab.texts(css(".picker h2")) == ["1 Across"]
+}

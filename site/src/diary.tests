@@ -204,6 +204,17 @@ test "a date whose puzzle has changed starts afresh" {
   expect board(tab) == ".............." and tab.is_enabled("Lift the spell, 3 left")
 }
 
+test "a restored day keeps its tick when its puzzle changes, until it's played again" {
+  tab = open_tab("/?day=2027-02-22")
+  won = `{"fingerprint":"aae16604","entries":"BOAWAITABLEYES","lifted":[],"is_solved":true}`
+  tab.store(:unsent, storage_key, diary_with("2027-02-22", won))
+  tab.reload()
+  expect board(tab) == ".............." and tab.is_enabled("Lift the spell, 3 left")
+  expect tab.is_visible("Monday, Feb 22, restored") and tab.count(css(".tick")) == 1
+  type_keys(tab, "A")
+  expect tab.is_visible("Monday, Feb 22") and tab.count(css(".tick")) == 0
+}
+
 // A tab that's frozen, or in the browser's back/forward cache, isn't told what another one saves.
 fn tab_that_missed(save: Str) -> BrowserTab {
   tab = open_tab("/")

@@ -124,3 +124,15 @@ test "any two keys do the same when they overlap as when they're pressed in turn
     }
   }
 }
+
+test "Backspace goes from the first word down to the end of the last word across" {
+  tab = open_tab("/")
+  tab.click(square(13))
+  type_keys(tab, "S")
+  tab.click(square(0))
+  tab.press("space")
+  expect board(tab) == ".............S" and tab.texts(css(".picker h2")) == ["1 Down"]
+  tab.press("backspace")
+  expect board(tab) == ".............." and tab.texts(css(".picker h2")) == ["6 Across"]
+  expect squares_with(tab, "has-cursor") == [13]
+}

@@ -204,3 +204,18 @@ test "a click on Undo when it's off leaves the keys on the board" {
   tab.pointer_up()
   expect tab.is_focused(square(0))
 }
+
+test "undoing a rubbing out puts the cursor where it was just before, and so does redoing it" {
+  tab = open_tab("/?day=2027-03-07")
+  type_keys(tab, "MOP")
+  tab.click(square(13))
+  expect tab.name_of(square(13)).starts_with("Row 4, column 3:")
+  tab.press("space")
+  rub_out(tab)
+  expect squares_with(tab, "has-cursor") == [0] and tab.texts(css(".picker h2")) == ["1 Across"]
+  for step in [("Undo", "MOP"), ("Redo", "...")] {
+    tab.click(step.0)
+    expect board(tab) == step.1 + ".".repeat(21)
+    expect squares_with(tab, "has-cursor") == [13] and tab.texts(css(".picker h2")) == ["3 Down"]
+  }
+}

@@ -150,6 +150,22 @@ describe("saves", { concurrency: 2 }, () => {
       }));
   }
 
+  test("while the saves take three seconds, the page says only that it's looking, and takes no key", () =>
+    withBrowser(newProfile(), async (tab) => {
+      await tab.open(sunday);
+      await tab.type("MOP");
+      await tab.beforeEachPage(stallTheDisk);
+      await tab.open(sunday, ".waiting");
+      await sleep(1500);
+      await tab.type("X");
+      assert.equal(await tab.ask(() => document.body.innerText.trim()), "Looking for your board…");
+
+      await sleep(1500);
+      await tab.ask(() => wakeTheDisk());
+      await tab.waitFor(() => document.activeElement.id === "square-0");
+      assert.equal((await tab.ask(readPage)).letters, "MOP".padEnd(24, "."));
+    }));
+
   test("a browser that refuses every save can be played in, and the page says so", () =>
     withBrowser(newProfile(), async (tab) => {
       await tab.beforeEachPage(() => {

@@ -135,3 +135,11 @@ test "whatever the apprentice has said, and whatever changes next, the remark is
 
   expect_true_remark(tab)
 }
+
+test "news goes at the next press, even one that moves and changes nothing" {
+  tab = open_tab("/")
+  tab.press(".")
+  expect remark(tab).starts_with("Striking is on.")
+  tab.press(each("left", "delete"))
+  expect remark(tab).starts_with("Oops.")
+}
