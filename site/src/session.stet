@@ -12,42 +12,40 @@ import ./rules/moves { Moves, Replay }
 import ./rules/progress { Progress, progress_of, resume }
 import ./rules/review { judge }
 
-// The part of a game that isn't saved.
-data Visit { date: time.Date, cursor: Cursor = Cursor {}, news: News? = none }
+// What this tab keeps about the open day, and doesn't save. Opening a day starts it afresh.
+// `own_save` is what this tab last saved. Its moves can only be undone while that's the day's save.
+data Visit {
+  is_striking: Bool = false,
+  news: News? = none,
+  moves: Moves = Moves(),
+  own_save: Progress? = none,
+}
 
 // What came of a press. It's only said of the board that it was about, which any tab may change.
 data News { text: Text, about: Game }
 
-var last_visit = Visit { date: calendar.date }
-pub var is_striking = false
-var moves = Moves()
+// Where the last press left the cursor. This outlasts a visit, so that the player can look at
+// another day and come back to the same square. On any other day, the cursor is at the start.
+data Bookmark { date: time.Date, cursor: Cursor = Cursor {} }
 
-// What this tab last saved. Its moves can only be undone while that's still the day's save.
-var own_save: Progress? = none
-live has_newest_moves = diary.progress_on(calendar.date) == @own_save
+var visit = Visit {}
+var bookmark = Bookmark { date: calendar.date }
 
 task open_day {
   restart on calendar.date
 
-  @is_striking = false
-  @moves = Moves()
-  @last_visit.news = none
-}
-
-// A cursor from another day could be off this day's grid.
-live visit = if @last_visit.date == calendar.date {
-  @last_visit
-} else {
-  Visit { date: calendar.date }
+  @visit = Visit {}
 }
 
 live puzzle = daily.puzzle_for(calendar.date)
+live has_newest_moves = diary.progress_on(calendar.date) == @visit.own_save
 
 pub live game = resume(@puzzle, diary.progress_on(calendar.date))
-pub live cursor = @visit.cursor
+pub live cursor = if @bookmark.date == calendar.date { @bookmark.cursor } else { Cursor {} }
+pub live is_striking = @visit.is_striking
 pub live is_solved = @game.is_solved()
-pub live can_undo = @has_newest_moves and @moves.can_undo(@game)
-pub live can_redo = @has_newest_moves and @moves.can_redo(@game)
+pub live can_undo = @has_newest_moves and @visit.moves.can_undo(@game)
+pub live can_redo = @has_newest_moves and @visit.moves.can_redo(@game)
 pub live slot = @cursor.slot(@puzzle.grid)
 pub live unlisted_slots = @puzzle.grid.slots.filter(it => judge(@game, it) == :unlisted)
 
@@ -76,8 +74,8 @@ pub fn previous_word() {
 }
 
 pub fn toggle_striking() {
-  @is_striking = not @is_striking
-  say(if @is_striking { remarks.striking_is_on } else { remarks.striking_is_off })
+  @visit.is_striking = not @visit.is_striking
+  say(if @is_striking { remarks.striking_is_on } else { remarks.striking_is_off }, @game)
 }
 
 pub fn type_letter(letter: Letter) {
@@ -106,33 +104,37 @@ pub fn delete() {
 }
 
 pub fn rub_out() {
-  var next = latest_game()
+  catch_up_with_other_tabs()
+  var next = copy @game
   next.rub_out()
   finish_move(next)
   move_to(Cursor {})
 }
 
 pub fn undo() {
-  var next = latest_game()
-  if @moves.undo(edit next) is some(replay) { finish_replay(next, replay) }
+  catch_up_with_other_tabs()
+  var next = copy @game
+  if @visit.moves.undo(edit next) is some(replay) { finish_replay(next, replay) }
 }
 
 pub fn redo() {
-  var next = latest_game()
-  if @moves.redo(edit next) is some(replay) { finish_replay(next, replay) }
+  catch_up_with_other_tabs()
+  var next = copy @game
+  if @visit.moves.redo(edit next) is some(replay) { finish_replay(next, replay) }
 }
 
 pub action lift() {
   skip if running
 
-  var next = latest_game()
+  catch_up_with_other_tabs()
+  var next = copy @game
   square = next.lift() else {
-    if next.lifts_left() > 0 and not next.is_solved() { say(remarks.nothing_to_lift(next)) }
+    if next.lifts_left() > 0 and not next.is_solved() { say(remarks.nothing_to_lift(next), next) }
     return
   }
 
-  text = remarks.after_lift(@game, next, square)
-  move_to(Cursor { ..@cursor, square }, news: News { text, about: next })
+  move_to(Cursor { ..@cursor, square })
+  say(remarks.after_lift(@game, next, square), next)
   save(next)
 
   // The mist takes this long to rise, and a double click mustn't spend two lifts.
@@ -147,14 +149,25 @@ fn leave_finished_word() {
   move_to(start_of(next))
 }
 
-fn move_to(next: Cursor, news: News? = none) {
-  @last_visit = Visit { date: calendar.date, cursor: next, news }
+fn move_to(next: Cursor) {
+  forget_last_press()
+  @bookmark.cursor = next
 }
 
-fn say(text: Str) { move_to(@cursor, news: News { text, about: @game }) }
+fn say(text: Str, about: Game) {
+  forget_last_press()
+  @visit.news = News { text, about }
+}
+
+// The last press's news goes, and so does its bookmark if that's on another day.
+fn forget_last_press() {
+  @visit.news = none
+  if @bookmark.date != calendar.date { @bookmark = Bookmark { date: calendar.date } }
+}
 
 fn enter(entry: Letter?) {
-  var next = latest_game()
+  catch_up_with_other_tabs()
+  var next = copy @game
   if next.is_solved() { return }
   next.enter(@cursor.square, entry)
   finish_move(next)
@@ -166,35 +179,36 @@ fn toggle_strike(letter: Letter) {
 }
 
 fn strike(letter: Letter) {
-  var next = latest_game()
+  catch_up_with_other_tabs()
+  var next = copy @game
   if next.is_solved() or not next.puzzle.options[@cursor.square].has(letter) { return }
-  if not next.strike(@cursor.square, letter) { return say(remarks.last_letter(letter)) }
+  if not next.strike(@cursor.square, letter) { return say(remarks.last_letter(letter), next) }
   finish_move(next)
 }
 
 fn bring_back(wanted: [Letter]) {
-  var next = latest_game()
+  catch_up_with_other_tabs()
+  var next = copy @game
   if next.is_solved() { return }
   next.bring_back(@cursor.square, wanted)
   finish_move(next)
 }
 
-// Every move starts from this.
-fn latest_game() -> Game {
+// Every change to the game starts with this. If another tab has changed the board, it ends Undo.
+fn catch_up_with_other_tabs() {
   diary.catch_up()
-  if not @has_newest_moves { @moves = Moves() }
-  @game
+  if not @has_newest_moves { @visit.moves = Moves() }
 }
 
 fn finish_move(next: Game) {
-  move_to(@cursor)
-  @moves.record(@game, next, @cursor)
+  forget_last_press()
+  @visit.moves.record(@game, next, @cursor)
   save(next)
 }
 
 fn finish_replay(next: Game, replay: Replay) {
-  news = News { text: remarks.strikes_stay_cleared, about: next }
-  move_to(replay.cursor, news: if replay.has_cleared { news } else { none })
+  move_to(replay.cursor)
+  if replay.has_cleared { say(remarks.strikes_stay_cleared, next) }
   save(next)
 }
 
@@ -202,5 +216,5 @@ fn finish_replay(next: Game, replay: Replay) {
 fn save(next: Game) {
   if next == @game { return }
   diary.record(calendar.date, progress_of(next))
-  @own_save = diary.progress_on(calendar.date)
+  @visit.own_save = diary.progress_on(calendar.date)
 }
