@@ -1,7 +1,7 @@
-import browser
+// What each key does.
 import widgets/shortcuts
-import ./calendar
 import ./diary
+import ./focus
 import ./rules/alphabet { Letter }
 import ./session
 
@@ -55,35 +55,5 @@ fn letter_of(key: Str) -> Letter? {
 
 fn claim_key(event: KeyEvent) {
   event.prevent_default()
-  focus_cursor()
+  focus.go_to_cursor()
 }
-
-pub fn focus_cursor() { Window.focus(cursor_id()) }
-
-// However a day is opened, the keys go to its board, unless they're on a link that Tab reached.
-task follow_day {
-  run while diary.saves != :awaited
-  restart on calendar.date
-
-  await next_draw()
-  if document.query_selector("a:focus-visible") is none { focus_without_scrolling() }
-}
-
-// A button or link that kept the focus after a click would be pressed again by Space or Enter.
-pub fn return_focus(event: PointerEvent) {
-  // A key's press counts no clicks, and someone who tabbed there keeps their place.
-  if event.click_count > 0 { focus_without_scrolling() }
-}
-
-// In a short window, scrolling to the square would take a control from under the pointer.
-fn focus_without_scrolling() {
-  square = document.get_element_by_id(cursor_id()) else panic("the cursor is off the board")
-  square.focus(prevent_scroll: true)
-}
-
-// A button that a key has just turned off can't keep the focus.
-pub fn leave_spent_button(event: PointerEvent) {
-  if event.click_count == 0 { focus_cursor() }
-}
-
-fn cursor_id() -> Text { "square-{session.cursor.square}" }

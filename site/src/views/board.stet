@@ -1,3 +1,4 @@
+import ../focus
 import ../keyboard
 import ../rules/alphabet { Letter, feet, spell, strokes_of }
 import ../rules/height { Height, top_of }
@@ -34,7 +35,7 @@ view Square(square: Int) {
   small = wording.small_letters(session.game, square)
 
   <button
-    id="square-{square}"
+    id={focus.square_id(square)}
     class="plain square"
     class.in-word={session.slot.squares.has(square)}
     class.has-cursor={has_cursor}
@@ -42,7 +43,6 @@ view Square(square: Int) {
     class.unlisted={session.unlisted_slots.any(slot => slot.squares.has(square))}
     class.wrong-feet={review.has_wrong_feet(session.game, square)}
     aria-label={wording.describe_square(session.game, square)}
-    autofocus={square == 0}
     tabindex={if has_cursor { 0 } else { -1 }}
     style.grid-row={place.row + 1}
     style.grid-column={place.column + 1}

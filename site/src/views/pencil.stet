@@ -1,10 +1,10 @@
 // The buttons for working a puzzle out on the page.
 import icons { Icon }
-import ../keyboard
+import ../focus
 import ../session
 
 pub view Pencil() {
-  <div class="actions pencil" on.click={keyboard.return_focus(event)}>
+  <div class="actions pencil" on.click={focus.after_press(event)}>
     <button
       aria-pressed={session.is_striking}
       aria-keyshortcuts="."
@@ -18,7 +18,7 @@ pub view Pencil() {
       disabled={not session.can_undo}
       on.click={
         session.undo()
-        if not session.can_undo { keyboard.leave_spent_button(event) }
+        focus.after_press(event, is_spent: not session.can_undo)
       }
     >
       <Icon name={icons.undo_2}/>"Undo"
@@ -27,7 +27,7 @@ pub view Pencil() {
       disabled={not session.can_redo}
       on.click={
         session.redo()
-        if not session.can_redo { keyboard.leave_spent_button(event) }
+        focus.after_press(event, is_spent: not session.can_redo)
       }
     >
       <Icon name={icons.redo_2}/>"Redo"

@@ -1,6 +1,6 @@
 // The current word, with a column of lookalikes for each square. On a phone, this is the keyboard.
 import icons { Icon }
-import ../keyboard
+import ../focus
 import ../rules/review
 import ../session
 import ../wording
@@ -16,7 +16,7 @@ pub view Picker() {
     class="panel picker"
     class.striking={session.is_striking}
     aria-label="Current word"
-    on.click={keyboard.return_focus(event)}
+    on.click={focus.after_press(event)}
   >
     <header>
       <button class="ghost icon" aria-label="Previous word" on.click={session.previous_word()}>

@@ -1,7 +1,7 @@
 import icons { Icon }
 import widgets/dialog
 import ../calendar
-import ../keyboard
+import ../focus
 import ../rules/game { lifts_allowed }
 import ../session
 import ./word_book { WordBook }
@@ -18,7 +18,7 @@ pub view Tools() {
       disabled={left == 0}
       on.click={
         session.lift()
-        keyboard.focus_cursor()
+        focus.go_to_cursor()
       }
     >
       <span>"Lift the spell"</span>
@@ -63,6 +63,6 @@ fn ask_to_rub_out() {
   // The browser's Back button can change the day while the question is open.
   if is_sure and calendar.date == asked_about {
     session.rub_out()
-    keyboard.focus_cursor()
+    focus.go_to_cursor()
   }
 }

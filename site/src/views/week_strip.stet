@@ -4,7 +4,7 @@ import locale
 import time
 import ../calendar
 import ../diary
-import ../keyboard
+import ../focus
 import ../rules/height { body_part }
 import ../rules/week { weekday_of }
 import ./glyph { Lettering }
@@ -35,7 +35,7 @@ view Step(label: Str, date: time.Date?, children: view()) {
       href="?day={day}"
       aria-label={label}
       data-tip={label}
-      on.click={keyboard.return_focus(event)}
+      on.click={focus.after_press(event)}
     >
       children()
     </a>
@@ -55,7 +55,7 @@ view Day(date: time.Date) {
     href="?day={date}"
     aria-label="{weekday.title}, {when}{if is_solved { ", restored" } else { "" }}"
     aria-current={if date == calendar.date { "page" }}
-    on.click={keyboard.return_focus(event)}
+    on.click={focus.after_press(event)}
   >
     <Lettering text={weekday.title.first_bytes(3).upper_ascii()} height={weekday.showing}/>
     <small>{when}<span class="part">" · {body_part(weekday.showing)}"</span></small>
