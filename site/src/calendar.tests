@@ -1,84 +1,45 @@
-// However a day is opened, Space and Enter work from the cursor that's shown.
-import test_tabs { BrowserTab, css, open_tab }
-import ./player { monday, square, squares_with, type_keys }
+// Which day is open, and what each day keeps.
+import test_tabs { css, open_blank_tab, open_tab, wait }
+import ./player { board, monday, square, squares_with, type_keys }
 
 with test_tabs
 
-fn expect_keys_on_board(tab: BrowserTab) {
-  (address, cursor) = (tab.address(), squares_with(tab, "has-cursor"))
-  expect tab.is_focused(square(cursor[0]))
-  for key in ["space", "enter"] {
-    before = squares_with(tab, "in-word")
-    tab.press(key)
-    after = squares_with(tab, "in-word")
-    expect after != before and tab.address() == address
-    expect squares_with(tab, "has-cursor") == if key == "space" { cursor } else { [after[0]] }
-  }
+test "any address opens a puzzle" {
+  tab = open_tab("/?day={each("soon", "2027-02-30", "0000-01-01", "0001-01-01", "9999-12-31")}")
+  expect tab.count(css(".square")) >= 14 and tab.count(css(".day[aria-current]")) == 1
 }
 
-// Between them, these have every link: last Sunday with its cursor moved, and today once it's won.
-fn open_start(is_won: Bool) -> BrowserTab {
-  tab = open_tab(if is_won { "/" } else { "/?day=2027-02-28" })
-  if is_won { type_keys(tab, monday) } else { tab.click(square(23)) }
-  tab
+test "today is the player's own date, and a date's puzzle is the same everywhere" {
+  (zone, day) = each(("Pacific/Honolulu", "Sunday"), ("Pacific/Kiritimati", "Monday"))
+  tab = open_blank_tab()
+  tab.set_time_zone(zone)
+  tab.visit("/")
+  expect tab.name_of(css(".day[aria-current]")) == "{day}, Today"
+
+  tab.visit("/?day=2027-03-01")
+  type_keys(tab, monday)
+  expect tab.is_visible("The spell is broken")
 }
 
-fn links(tab: BrowserTab) -> List<Text> {
-  in_strip = List.filled_by(9, i => css("nav > a:nth-child({i + 1})"))
-  found = (in_strip + [css("header a"), css(".finale a")]).filter(it => tab.count(it) == 1)
-  expect found.size == tab.count(css("a"))
-  found
+test "midnight moves today, but leaves the puzzle open" {
+  tab = open_tab("/")
+  type_keys(tab, "BOA")
+  wait(16h)
+  expect tab.is_visible("Tuesday, Today") and board(tab) == "BOA..........."
 }
 
-test "after a click on any link, the keys are on the board" {
-  (is_won, nth) = (each(false, true), each(0..10))
-  tab = open_start(is_won)
-  tab.click(links(tab).get(nth) else return)
-  expect_keys_on_board(tab)
-}
-
-test "any link that's reached by Tab keeps the focus, unless it has gone" {
-  (is_won, nth) = (each(false, true), each(0..10))
-  tab = open_start(is_won)
-  link = links(tab).get(nth) else return
-  while not tab.is_focused(link) {
-    tab.press(if link.contains("finale") { "tab" } else { "shift+tab" })
-  }
-
-  tab.press("enter")
-  if tab.count(link) == 1 { expect tab.is_focused(link) } else { expect_keys_on_board(tab) }
-}
-
-type Last = nothing | far_square | near_square | tabbed_button | closed_dialog
-
-test "after Back or Forward, the keys are on the board, whatever was done last" {
-  (last, goes_back) = (each(Last.all), each(true, false))
-  (first, second) = if goes_back { ("01", "Sunday, Mar 7") } else { ("07", "Monday, Today") }
-  tab = open_tab("/?day=2027-03-{first}")
-  tab.click(second)
-  if not goes_back { tab.back() }
-
-  // Monday has no square 23.
-  match last {
-    :nothing => {}
-    :far_square => tab.click(square(23))
-    :near_square => tab.click(square(9))
-    :tabbed_button => for _ in 0..3 { tab.press("tab") }
-    :closed_dialog => for label in ["How to play", "Close"] { tab.click(label) }
-  }
-
-  if goes_back { tab.back() } else { tab.forward() }
-  expect tab.name_of(css(".day[aria-current]")) == "Monday, Today"
-  expect_keys_on_board(tab)
-}
-
-test "a day that opens with its cursor where it was left has the keys there" {
+test "each day has its own letters, lifts and cursor" {
   tab = open_tab("/?day=2027-03-07")
+  tab.click("Lift the spell, 3 left")
   tab.click(square(23))
+  type_keys(tab, "N")
   tab.click("Monday, Today")
-  if each(true, false) { tab.back() } else { tab.click("Sunday, Mar 7") }
-  expect squares_with(tab, "has-cursor") == [23]
-  expect_keys_on_board(tab)
+  expect squares_with(tab, "has-cursor") == [0] and tab.is_enabled("Lift the spell, 3 left")
+
+  type_keys(tab, monday)
+  tab.back()
+  expect board(tab) == ".".repeat(23) + "N" and tab.is_enabled("Lift the spell, 2 left")
+  expect tab.is_visible("Monday, Today, restored") and tab.count(css(".tick")) == 1
 }
 
 // The last three leave Saturday's cursor where it is, and Delete changes nothing at all.

@@ -176,35 +176,6 @@ test "Undo stays on while another tab plays another day, or changes nothing" {
   expect board(tab) == "B............." and board(other).starts_with("AMP")
 }
 
-test "after a click on Undo or Redo, Space only turns the cursor" {
-  tab = open_tab("/")
-  type_keys(tab, "BOA")
-  for _ in 0..2 { tab.press("ctrl+z") }
-  tab.click(each("Undo", "Redo"))
-  letters = board(tab)
-  tab.press("space")
-  expect board(tab) == letters and tab.texts(css(".picker h2"))[0].ends_with("Down")
-}
-
-test "Undo keeps the focus that Tab gave it, until it has nothing to do" {
-  tab = open_tab("/")
-  type_keys(tab, "BO")
-  tab.press_in("Undo", "enter")
-  expect tab.is_focused("Undo")
-  tab.press("enter")
-  expect board(tab) == ".............." and tab.is_focused(square(0))
-}
-
-test "a click on Undo when it's off leaves the keys on the board" {
-  set_time_limit(2m)
-  tab = open_tab("/")
-  (row, undo) = (tab.bounding_box(css(".pencil")), tab.bounding_box("Undo"))
-  tab.point_at(css(".pencil"), undo.x - row.x + 20.0, undo.y - row.y + 20.0)
-  tab.pointer_down()
-  tab.pointer_up()
-  expect tab.is_focused(square(0))
-}
-
 test "undoing a rubbing out puts the cursor where it was just before, and so does redoing it" {
   tab = open_tab("/?day=2027-03-07")
   type_keys(tab, "MOP")

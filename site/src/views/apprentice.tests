@@ -143,3 +143,10 @@ test "news goes at the next press, even one that moves and changes nothing" {
   tab.press(each("left", "delete"))
   expect remark(tab).starts_with("Oops.")
 }
+
+test "a square with extra height says why" {
+  // Saturday's MULL and MOIST could otherwise be HULL and HOIST.
+  tab = open_tab("/?day=2027-03-06")
+  tab.click(square(3))
+  expect remark(tab) == "More of this one shows, to rule out a second answer. It’s M."
+}

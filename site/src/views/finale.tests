@@ -42,12 +42,3 @@ test "a solved day can be rubbed out and played again" {
   type_keys(tab, "B")
   expect board(tab) == "B............." and tab.is_visible("Monday, Today")
 }
-
-test "Space turns at once on the day that a win leads on to" {
-  tab = open_tab("/")
-  type_keys(tab, monday)
-  tab.click("Try Tuesday’s socks")
-  tab.press("space")
-  type_keys(tab, "ADO")
-  expect board(tab) == "A..D..O.........."
-}

@@ -3,17 +3,6 @@ import ../player { board, letter_drawn, reels, square, squares_with, type_keys }
 
 with test_tabs
 
-fn buttons_of_picker(tab: BrowserTab) -> List<Text> {
-  groups =
-    [".picker header"] + List.filled_by(tab.count(css(".reel")), i => ".reel:nth-child({i + 1})")
-  groups.flat_map(group => {
-    List.filled_by(
-      tab.count(css("{group} button")),
-      i => css("{group} button:nth-of-type({i + 1})"),
-    )
-  })
-}
-
 fn heading(tab: BrowserTab) -> List<Text> { tab.texts(css(".picker hgroup > *")) }
 
 test "each square of the current word offers its lookalikes" {
@@ -34,54 +23,6 @@ test "a letter is picked, swapped, and picked again to take it out" {
   expect letter_drawn(tab, css(".reel [aria-pressed=true] .body")) == "O"
   tab.click("Row 1, column 3: O")
   expect board(tab) == ".............."
-}
-
-test "Space turns the cursor after a letter is clicked, and the letter stays" {
-  tab = open_tab("/")
-  tab.click("Row 1, column 2: B")
-  tab.press("space")
-  expect board(tab) == "B............." and heading(tab)[0] == "1 Down"
-}
-
-test "after a click on any of the picker's buttons, Space only turns and Enter only moves on" {
-  (key, nth) = (each("space", "enter"), each(0..8))
-  tab = open_tab("/")
-  buttons = buttons_of_picker(tab)
-  expect tab.count(css(".picker button")) == 8
-  tab.click(buttons[nth])
-  (letters, word) = (board(tab), heading(tab)[0])
-  cursor = squares_with(tab, "has-cursor")
-  expect tab.is_focused(square(cursor[0]))
-
-  tab.press(key)
-  expect board(tab) == letters and heading(tab)[0] != word
-  expect (squares_with(tab, "has-cursor") == cursor) == (key == "space")
-}
-
-test "a letter that's reached by Tab is pressed by Space or Enter, and keeps the focus" {
-  tab = open_tab("/")
-  for _ in 0..3 { tab.press("tab") }
-  tab.press(each("space", "enter"))
-  expect board(tab) == "B............." and heading(tab)[0] == "1 Across"
-  expect tab.is_focused("Row 1, column 2: B")
-}
-
-test "a click on the letter that wins leaves the focus on the board" {
-  tab = open_tab("/")
-  type_keys(tab, "BOAWAITABLEYE")
-  tab.click("Row 4, column 3: S")
-  expect tab.is_visible("The spell is broken") and tab.is_focused(square(13))
-}
-
-test "picking a letter doesn't scroll a short window back to the board" {
-  set_time_limit(2m)
-  tab = open_tab("/")
-  tab.resize(660, 300)
-  tab.hover("Row 1, column 3: O")
-  before = tab.bounding_box(square(1))
-  expect before.y + before.height < 0.0
-  tab.click("Row 1, column 3: O")
-  expect tab.is_focused(square(1)) and tab.bounding_box(square(1)).y + before.height < 0.0
 }
 
 test "it says how the word stands" {

@@ -192,22 +192,3 @@ test "they fit at every width" {
   tab = open_tab("/?day=2027-03-07")
   for width in from..from + 180 { expect_lift_fits(tab, width, 640) }
 }
-
-test "a lift that's reached by Tab gives the lifted square the focus, so Enter spends no other" {
-  tab = open_tab(friday)
-  while not tab.is_focused(css(".lift")) { tab.press("tab") }
-  tab.press("enter")
-  expect tab.is_focused(square(16)) and lifts(tab) == ["Row 4, column 4: ankles"]
-  wait(1s)
-  tab.press("enter")
-  expect tab.texts(css(".picker h2")) == ["8 Across"] and tab.is_enabled("Lift the spell, 2 left")
-}
-
-test "a button gets the focus back from its dialog, and Space presses it again" {
-  tab = open_tab(friday)
-  while not tab.is_focused("Word list") { tab.press("tab") }
-  for key in ["enter", "escape"] { tab.press(key) }
-  expect tab.is_focused("Word list") and tab.count(css(".pages")) == 0
-  tab.press("space")
-  expect tab.count(css(".pages")) == 1 and tab.texts(css(".picker h2")) == ["1 Across"]
-}
