@@ -1,11 +1,9 @@
 import test_tabs { BrowserTab, css, open_tab }
-import ./player { board, remark, small_letters, strike, type_keys }
+import ./player { board, current_word, open_day, remark, small_letters, strike, type_keys }
 import ./rules/alphabet { Letter, feet }
 import ./rules/strokes { path }
 
 with test_tabs
-
-// A test's clock starts on Monday, March 1, 2027. That day's rows are BOA, WAIT, ABLE and YES.
 
 test "the board draws each letter's feet, and nothing above them" {
   tab = open_tab("/")
@@ -34,7 +32,7 @@ test "the alphabet is shown in the day's families" {
 }
 
 test "the families and the days' names are marked up to their own day's height" {
-  tab = open_tab("/?day=2027-03-06")
+  tab = open_day(:saturday)
   for family in [("section:first-child", Letter('A')), ("section:last-child", Letter('Q'))] {
     first = css(".families {family.0} li:first-child svg:first-child .feet")
     expect tab.attribute(first, "d") == path(feet(family.1, 2))
@@ -89,10 +87,10 @@ fn expect_on_first_screen(tab: BrowserTab, width: Int, height: Int) {
 
 test "Sunday's board and picker, Strike and Undo are all on a phone's first screen" {
   set_time_limit(2m)
-  tab = open_tab("/?day=2027-03-07")
+  tab = open_day(:sunday)
   tab.resize(360, 640)
   strike(tab, 7, "X")
-  expect tab.texts(css(".picker h2")) == ["6 Across"] and small_letters(tab, 7) == "AHKMNR"
+  expect current_word(tab) == "6 Across" and small_letters(tab, 7) == "AHKMNR"
   expect tab.count(css(".reel button")) == 33
 
   phones = [(360, 640, 272), (360, 740, 320), (375, 812, 350), (390, 844, 365), (430, 932, 405)]
@@ -108,7 +106,7 @@ test "Sunday's board and picker, Strike and Undo are all on a phone's first scre
 test "they fit in between too, with the longest remark, and the board grows with the height" {
   set_time_limit(2m)
   width = each(360, 390, 430)
-  tab = open_tab("/?day=2027-03-07")
+  tab = open_day(:sunday)
   tab.resize(width, 640)
   expect remark(tab).starts_with("Oops.")
   var least_board = 272.0

@@ -1,6 +1,6 @@
 // Which day is open, and what each day keeps.
 import test_tabs { css, open_blank_tab, open_tab, wait }
-import ./player { board, monday, square, squares_with, type_keys }
+import ./player { answer_of, board, current_word, lift, open_day, square, squares_with, type_keys }
 
 with test_tabs
 
@@ -17,7 +17,7 @@ test "today is the player's own date, and a date's puzzle is the same everywhere
   expect tab.name_of(css(".day[aria-current]")) == "{day}, Today"
 
   tab.visit("/?day=2027-03-01")
-  type_keys(tab, monday)
+  type_keys(tab, answer_of(:monday))
   expect tab.is_visible("The spell is broken")
 }
 
@@ -29,14 +29,14 @@ test "midnight moves today, but leaves the puzzle open" {
 }
 
 test "each day has its own letters, lifts and cursor" {
-  tab = open_tab("/?day=2027-03-07")
-  tab.click("Lift the spell, 3 left")
+  tab = open_day(:sunday)
+  lift(tab)
   tab.click(square(23))
   type_keys(tab, "N")
   tab.click("Monday, Today")
   expect squares_with(tab, "has-cursor") == [0] and tab.is_enabled("Lift the spell, 3 left")
 
-  type_keys(tab, monday)
+  type_keys(tab, answer_of(:monday))
   tab.back()
   expect board(tab) == ".".repeat(23) + "N" and tab.is_enabled("Lift the spell, 2 left")
   expect tab.is_visible("Monday, Today, restored") and tab.count(css(".tick")) == 1
@@ -44,7 +44,7 @@ test "each day has its own letters, lifts and cursor" {
 
 // The last three leave Saturday's cursor where it is, and Delete changes nothing at all.
 test "a day keeps its cursor while another is only looked at, and loses it to any press there" {
-  tab = open_tab("/?day=2027-03-07")
+  tab = open_day(:sunday)
   tab.click(square(23))
   for day in ["Saturday, Mar 6", "Sunday, Mar 7"] { tab.click(day) }
   expect squares_with(tab, "has-cursor") == [23]
@@ -53,5 +53,5 @@ test "a day keeps its cursor while another is only looked at, and loses it to an
   tab.press(each("enter", "left", ".", "delete"))
   tab.click("Sunday, Mar 7")
   expect squares_with(tab, "has-cursor") == [0] and tab.is_focused(square(0))
-  expect tab.texts(css(".picker h2")) == ["1 Across"]
+  expect current_word(tab) == "1 Across"
 }

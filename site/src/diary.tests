@@ -1,6 +1,7 @@
 import test_tabs { BrowserTab, TabStorageArea, css, open_tab, wait }
 import ./player {
-  board, lifts, monday, remark, small_letters, square, squares_with, storage_key, strike, type_keys,
+  answer_of, board, lift, lifts, open_day, remark, rub_out, small_letters, square, squares_with,
+  storage_key, strike, type_keys,
 }
 
 with test_tabs
@@ -8,7 +9,7 @@ with test_tabs
 test "letters and lifts outlast a reload" {
   tab = open_tab("/")
   type_keys(tab, "BO")
-  tab.click("Lift the spell, 3 left")
+  lift(tab)
   tab.reload()
   expect board(tab) == "BO............" and squares_with(tab, "lifted") == [5]
   expect tab.name_of(square(5)) == "Row 2, column 3: empty, with the feet of I or T"
@@ -19,7 +20,7 @@ test "letters and lifts outlast a reload" {
 test "letters and lifts outlast a crash" {
   tab = open_tab("/")
   type_keys(tab, "BO")
-  tab.click("Lift the spell, 3 left")
+  lift(tab)
   for area in TabStorageArea.all.filter(it => it != :unsent) {
     for key in tab.stored_keys(area) { tab.store(area, key, none, is_heard: false) }
   }
@@ -33,10 +34,10 @@ test "two tabs share one board and three lifts" {
   type_keys(first, "B")
   second.click(square(3))
   type_keys(second, "W")
-  first.click("Lift the spell, 3 left")
-  second.click("Lift the spell, 2 left")
+  lift(first)
+  lift(second, left: 2)
   wait(1s)
-  first.click("Lift the spell, 1 left")
+  lift(first, left: 1)
   for tab in [first, second] {
     expect board(tab) == "B..W.........." and tab.is_disabled("Lift the spell, 0 left")
   }
@@ -60,7 +61,7 @@ test "if the storage fills up partway, moves aren't undone by the last save" {
   tab = open_tab("/")
   type_keys(tab, "B")
   tab.set_storage_full(true)
-  tab.click("Lift the spell, 3 left")
+  lift(tab)
   type_keys(tab, "OA")
   expect board(tab) == "BOA..........." and tab.is_enabled("Lift the spell, 2 left")
 }
@@ -88,7 +89,7 @@ test "a board that the first release saved still opens" {
 }
 
 test "lifts that were saved without heights keep theirs, through later moves too" {
-  tab = open_tab("/?day=2027-03-04")
+  tab = open_day(:thursday)
   save =
     `{"fingerprint":"89ad8e53","entries":"....................","lifted":[16,0],"is_solved":false}`
   tab.store(each(:unsent, :local), storage_key, diary_with("2027-03-04", save))
@@ -110,7 +111,7 @@ test "a save from before strikes opens with its letters, its lifts at their heig
 }
 
 test "a save from before the added words keeps its letters, strikes and lift, and can be won" {
-  tab = open_tab("/?day=2027-03-05")
+  tab = open_day(:friday)
   save = `{"fingerprint":"eb2e460f","entries":"CAMP.................","lifted":[13],"heights":[5],`
     + `"strikes":["","","","","","","","","","","","","","","","","AK","","","",""],`
     + `"is_solved":false,"revision":7}`
@@ -118,7 +119,7 @@ test "a save from before the added words keeps its letters, strikes and lift, an
   tab.reload()
   expect board(tab) == "CAMP................." and lifts(tab) == ["Row 4, column 1: ankles"]
   expect small_letters(tab, 16) == "HMNR" and tab.is_enabled("Lift the spell, 2 left")
-  type_keys(tab, "CAMPALOESNOOPHOURENDS")
+  type_keys(tab, answer_of(:friday))
   expect tab.is_visible("The spell is broken")
 }
 
@@ -134,7 +135,7 @@ test "on a day that now shows more, a save keeps its letters and its lift, and i
 }
 
 test "the first release's board outlasts playing another day, and can be added to or rubbed out" {
-  tab = open_tab("/?day=2027-03-02")
+  tab = open_day(:tuesday)
   tab.store(:local, storage_key, diary_with("2027-03-01", mondays_save), is_heard: false)
   type_keys(tab, "A")
   tab.click("Monday, Today")
@@ -143,14 +144,13 @@ test "the first release's board outlasts playing another day, and can be added t
   tab.reload()
   expect board(tab) == "BO.W.........S"
 
-  tab.click("Rub out every letter")
-  tab.click("Rub out")
+  rub_out(tab)
   tab.reload()
   expect board(tab) == ".............." and squares_with(tab, "lifted") == [1, 5]
 }
 
 test "one day's damaged save doesn't lose another day" {
-  tab = open_tab("/?day=2027-03-02")
+  tab = open_day(:tuesday)
   damaged = `,"2027-03-02":` + each(`{}`, "null")
   area: TabStorageArea = each(:unsent, :local)
   tab.store(area, storage_key, diary_with("2027-03-01", mondays_save + damaged))
@@ -239,26 +239,25 @@ test "a tab that missed a strike keeps it, and can't strike the last letter" {
 
 test "a tab that missed two lifts only has the third" {
   tab = tab_that_missed(mondays_save)
-  tab.click("Lift the spell, 3 left")
+  lift(tab)
   expect squares_with(tab, "lifted") == [1, 5, 6] and tab.is_disabled("Lift the spell, 0 left")
 }
 
 test "a tab that missed all three lifts has none, and doesn't say to save one" {
   tab = tab_that_missed(mondays_save.replace("[1,5]", "[1,5,6]"))
-  tab.click("Lift the spell, 3 left")
+  lift(tab)
   expect squares_with(tab, "lifted") == [1, 5, 6] and tab.is_disabled("Lift the spell, 0 left")
   expect remark(tab) == "I’d know those feet anywhere. Only W stands like that."
 }
 
 test "a tab that missed the win says so, and spends no lift" {
-  tab = tab_that_missed(mondays_save.replace("BO...........S", monday))
-  tab.click("Lift the spell, 3 left")
+  tab = tab_that_missed(mondays_save.replace("BO...........S", answer_of(:monday)))
+  lift(tab)
   expect remark(tab).starts_with("You did it!") and squares_with(tab, "lifted") == [1, 5]
 }
 
 test "rubbing out in a tab that missed some lifts doesn't give them back" {
   tab = tab_that_missed(mondays_save)
-  tab.click("Rub out every letter")
-  tab.click("Rub out")
+  rub_out(tab)
   expect board(tab) == ".............." and tab.is_enabled("Lift the spell, 1 left")
 }

@@ -1,6 +1,6 @@
 // Where the focus is, and so what Space and Enter do, after opening a day or pressing a control.
 import test_tabs { BrowserTab, css, open_tab, role, wait }
-import ./player { board, lifts, monday, square, squares_with, type_keys }
+import ./player { answer_of, board, current_word, lifts, open_day, square, squares_with, type_keys }
 
 with test_tabs
 
@@ -19,7 +19,7 @@ fn expect_keys_on_board(tab: BrowserTab) {
 // Between them, these have every link: last Sunday with its cursor moved, and today once it's won.
 fn open_start(is_won: Bool) -> BrowserTab {
   tab = open_tab(if is_won { "/" } else { "/?day=2027-02-28" })
-  if is_won { type_keys(tab, monday) } else { tab.click(square(23)) }
+  if is_won { type_keys(tab, answer_of(:monday)) } else { tab.click(square(23)) }
   tab
 }
 
@@ -73,7 +73,7 @@ test "after Back or Forward, the keys are on the board, whatever was done last" 
 }
 
 test "a day that opens with its cursor where it was left has the keys there" {
-  tab = open_tab("/?day=2027-03-07")
+  tab = open_day(:sunday)
   tab.click(square(23))
   tab.click("Monday, Today")
   if each(true, false) { tab.back() } else { tab.click("Sunday, Mar 7") }
@@ -82,10 +82,10 @@ test "a day that opens with its cursor where it was left has the keys there" {
 }
 
 test "Enter moves on after a click on a day, but presses a link that was reached by Tab" {
-  tab = open_tab("/?day=2027-03-06")
+  tab = open_day(:saturday)
   tab.click("Sunday, Mar 7")
   tab.press("enter")
-  expect tab.texts(css(".picker h2")) == ["4 Across"] and squares_with(tab, "has-cursor") == [3]
+  expect current_word(tab) == "4 Across" and squares_with(tab, "has-cursor") == [3]
 
   for _ in 0..8 { tab.press("shift+tab") }
   expect tab.is_focused(role(:link, "Earlier week"))
@@ -95,7 +95,7 @@ test "Enter moves on after a click on a day, but presses a link that was reached
 
 test "Space turns at once on the day that a win leads on to" {
   tab = open_tab("/")
-  type_keys(tab, monday)
+  type_keys(tab, answer_of(:monday))
   tab.click("Try Tuesday’s socks")
   tab.press("space")
   type_keys(tab, "ADO")
@@ -106,7 +106,7 @@ test "Space turns the cursor after a letter is clicked, and the letter stays" {
   tab = open_tab("/")
   tab.click("Row 1, column 2: B")
   tab.press("space")
-  expect board(tab) == "B............." and tab.texts(css(".picker h2"))[0] == "1 Down"
+  expect board(tab) == "B............." and current_word(tab) == "1 Down"
 }
 
 fn buttons_of_picker(tab: BrowserTab) -> List<Text> {
@@ -126,12 +126,12 @@ test "after a click on any of the picker's buttons, Space only turns and Enter o
   buttons = buttons_of_picker(tab)
   expect tab.count(css(".picker button")) == 8
   tab.click(buttons[nth])
-  (letters, word) = (board(tab), tab.texts(css(".picker h2"))[0])
+  (letters, word) = (board(tab), current_word(tab))
   cursor = squares_with(tab, "has-cursor")
   expect tab.is_focused(square(cursor[0]))
 
   tab.press(key)
-  expect board(tab) == letters and tab.texts(css(".picker h2"))[0] != word
+  expect board(tab) == letters and current_word(tab) != word
   expect (squares_with(tab, "has-cursor") == cursor) == (key == "space")
 }
 
@@ -139,7 +139,7 @@ test "a letter that's reached by Tab is pressed by Space or Enter, and keeps the
   tab = open_tab("/")
   for _ in 0..3 { tab.press("tab") }
   tab.press(each("space", "enter"))
-  expect board(tab) == "B............." and tab.texts(css(".picker h2"))[0] == "1 Across"
+  expect board(tab) == "B............." and current_word(tab) == "1 Across"
   expect tab.is_focused("Row 1, column 2: B")
 }
 
@@ -168,7 +168,7 @@ test "after a click on Undo or Redo, Space only turns the cursor" {
   tab.click(each("Undo", "Redo"))
   letters = board(tab)
   tab.press("space")
-  expect board(tab) == letters and tab.texts(css(".picker h2"))[0].ends_with("Down")
+  expect board(tab) == letters and current_word(tab).ends_with("Down")
 }
 
 test "Undo keeps the focus that Tab gave it, until it has nothing to do" {
@@ -191,20 +191,20 @@ test "a click on Undo when it's off leaves the keys on the board" {
 }
 
 test "a lift that's reached by Tab gives the lifted square the focus, so Enter spends no other" {
-  tab = open_tab("/?day=2027-03-05")
+  tab = open_day(:friday)
   while not tab.is_focused(css(".lift")) { tab.press("tab") }
   tab.press("enter")
   expect tab.is_focused(square(16)) and lifts(tab) == ["Row 4, column 4: ankles"]
   wait(1s)
   tab.press("enter")
-  expect tab.texts(css(".picker h2")) == ["8 Across"] and tab.is_enabled("Lift the spell, 2 left")
+  expect current_word(tab) == "8 Across" and tab.is_enabled("Lift the spell, 2 left")
 }
 
 test "a button gets the focus back from its dialog, and Space presses it again" {
-  tab = open_tab("/?day=2027-03-05")
+  tab = open_day(:friday)
   while not tab.is_focused("Word list") { tab.press("tab") }
   for key in ["enter", "escape"] { tab.press(key) }
   expect tab.is_focused("Word list") and tab.count(css(".pages")) == 0
   tab.press("space")
-  expect tab.count(css(".pages")) == 1 and tab.texts(css(".picker h2")) == ["1 Across"]
+  expect tab.count(css(".pages")) == 1 and current_word(tab) == "1 Across"
 }

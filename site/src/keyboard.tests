@@ -1,5 +1,5 @@
 import test_tabs { BrowserTab, css, open_tab }
-import ./player { board, monday, square, squares_with, type_keys }
+import ./player { answer_of, board, current_word, open_day, square, squares_with, type_keys }
 
 with test_tabs
 
@@ -12,7 +12,7 @@ test "typing runs on from word to word, and a solved board takes no more" {
 
   type_keys(tab, "AITABLEYESX")
   tab.press("backspace")
-  expect board(tab) == monday and tab.count(css(".board.solved")) == 1
+  expect board(tab) == answer_of(:monday) and tab.count(css(".board.solved")) == 1
 }
 
 test "a second click or a space switches direction" {
@@ -83,7 +83,7 @@ test "typing runs on to a word that's full but wrong, before an empty one" {
 }
 
 test "Space turns before a letter that goes down while it's held" {
-  tab = open_tab("/?day=2027-03-07")
+  tab = open_day(:sunday)
   type_keys(tab, "MOP")
   tab.click(square(0))
   for key in ["space", "m"] { tab.key_down(key) }
@@ -93,11 +93,11 @@ test "Space turns before a letter that goes down while it's held" {
 }
 
 test "holding Space turns once" {
-  tab = open_tab("/?day=2027-03-07")
+  tab = open_day(:sunday)
   tab.key_down("space")
   for _ in 0..5 { tab.key_repeat("space") }
   tab.key_up("space")
-  expect tab.texts(css(".picker h2")) == ["1 Down"] and squares_with(tab, "has-cursor") == [0]
+  expect current_word(tab) == "1 Down" and squares_with(tab, "has-cursor") == [0]
 }
 
 const board_keys = ["space", "enter", "right", "down", "backspace", "delete", ".", "b", "o"]
@@ -131,8 +131,8 @@ test "Backspace goes from the first word down to the end of the last word across
   type_keys(tab, "S")
   tab.click(square(0))
   tab.press("space")
-  expect board(tab) == ".............S" and tab.texts(css(".picker h2")) == ["1 Down"]
+  expect board(tab) == ".............S" and current_word(tab) == "1 Down"
   tab.press("backspace")
-  expect board(tab) == ".............." and tab.texts(css(".picker h2")) == ["6 Across"]
+  expect board(tab) == ".............." and current_word(tab) == "6 Across"
   expect squares_with(tab, "has-cursor") == [13]
 }

@@ -1,16 +1,24 @@
 // Helpers for the page tests.
-import test_tabs { BrowserTab, css }
+import test_tabs { BrowserTab, css, open_tab, wait }
 import ./rules/alphabet { feet, letters, spell, strokes_of }
 import ./rules/height { body_part, full_height }
 import ./rules/strokes { path }
+import ./rules/week { Weekday }
 
-// A test's clock starts on Monday, March 1, 2027, when the crossword is:
-//
-//       B O A
-//     W A I T
-//     A B L E
-//     Y E S
-pub const monday = "BOAWAITABLEYES"
+// A test's clock starts on Monday, March 1, 2027. These are the rows of that week's crosswords.
+table rows_of(day: Weekday) -> Str {
+  :monday    => "BOA WAIT ABLE YES"
+  :tuesday   => "AMP DOE OWNER ARE LAD"
+  :wednesday => "CAB BORE TRUCE AIRS NET"
+  :thursday  => "ORB AURA FLAME EVEN SEND"
+  :friday    => "CAMP ALOE SNOOP HOUR ENDS"
+  :saturday  => "MAP MULL ONLY CHIC RUSH YET"
+  :sunday    => "MOP ONES MUNCH SNOUT YOGA TEN"
+}
+
+pub fn answer_of(day: Weekday) -> Text { rows_of(day).replace(" ", "") }
+
+pub fn open_day(day: Weekday) -> BrowserTab { open_tab("/?day=2027-03-0{Int(day) + 1}") }
 
 pub const storage_key = "only-the-feet-show"
 
@@ -34,6 +42,12 @@ pub fn board(tab: BrowserTab) -> Text {
 pub fn letter_drawn(tab: BrowserTab, target: Str) -> Text {
   drawing = tab.attribute(target, "d")
   spell(letters.filter(letter => drawing == path(strokes_of(letter))))
+}
+
+// The picker's heading, such as "1 Across".
+pub fn current_word(tab: BrowserTab) -> Text {
+  [title] = tab.texts(css(".picker h2")) else panic("there isn't just one heading")
+  title
 }
 
 // The letters in each of the picker's columns.
@@ -86,6 +100,15 @@ pub fn fill_all_but_b(tab: BrowserTab) {
 
 pub fn rub_out(tab: BrowserTab) {
   for label in ["Rub out every letter", "Rub out"] { tab.click(label) }
+}
+
+// Presses the lift button, which has to say that this many lifts are left.
+pub fn lift(tab: BrowserTab, left: Int = 3) { tab.click("Lift the spell, {left} left") }
+
+// The button takes no other press until the mist has risen.
+pub fn lift_and_wait(tab: BrowserTab, left: Int = 3) {
+  lift(tab, left: left)
+  wait(1s)
 }
 
 pub fn squares_with(tab: BrowserTab, class: Str) -> List<Int> {

@@ -1,22 +1,19 @@
 import test_tabs { css, open_tab }
 import ./player {
-  board, crossed, is_striking, monday, remark, rub_out, small_letters, square, squares_with, strike,
-  type_keys,
+  answer_of, board, crossed, current_word, is_striking, open_day, remark, rub_out, small_letters,
+  square, squares_with, strike, type_keys,
 }
 
 with test_tabs
 
-// Sunday's rows are MOP, ONES, MUNCH, SNOUT, YOGA and TEN.
-const sunday = "/?day=2027-03-07"
-
 test "lookalikes are struck and brought back, all but the last, and outlast a reload" {
-  tab = open_tab(sunday)
+  tab = open_day(:sunday)
   type_keys(tab, ".AKNRXB")
   expect is_striking(tab) and squares_with(tab, "has-cursor") == [0]
   expect board(tab) == ".".repeat(24) and small_letters(tab, 0) == "HM"
   expect crossed(tab) == ["AKNRX", "", ""]
   tab.press("space")
-  expect tab.texts(css(".picker h2")) == ["1 Down"] and crossed(tab) == ["AKNRX", "", ""]
+  expect current_word(tab) == "1 Down" and crossed(tab) == ["AKNRX", "", ""]
 
   type_keys(tab, "M")
   expect small_letters(tab, 0) == "H"
@@ -125,7 +122,7 @@ test "strikes change no marks, and neither the win nor the copied result" {
     type_keys(tab, "DUA")
     expect squares_with(tab, "wrong-feet").is_empty() and squares_with(tab, "unlisted") == [0, 1, 2]
     tab.click(square(0))
-    type_keys(tab, monday)
+    type_keys(tab, answer_of(:monday))
     tab.click("Copy result")
     results.push(tab.copied())
     rub_out(tab)

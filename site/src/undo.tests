@@ -1,7 +1,7 @@
-import test_tabs { BrowserTab, css, open_tab }
+import test_tabs { BrowserTab, open_tab }
 import ./player {
-  board, crossed, fill_all_but_b, lifts, monday, remark, rub_out, small_letters, square,
-  squares_with, storage_key, strike, type_keys,
+  answer_of, board, crossed, current_word, fill_all_but_b, lift, lifts, open_day, remark, rub_out,
+  small_letters, square, squares_with, storage_key, strike, type_keys,
 }
 
 with test_tabs
@@ -52,7 +52,7 @@ test "a press that changes nothing isn't a move, and leaves Redo on" {
     tab.press(key)
   }
 
-  tab.click(css(".lift"))
+  lift(tab)
   tab.click("Redo")
   expect board(tab) == "BO............"
   for _ in 0..2 { tab.click("Undo") }
@@ -63,7 +63,7 @@ test "a strike that a lift has cleared doesn't come back, and nor does the lift"
   tab = open_tab("/")
   fill_all_but_b(tab)
   strike(tab, 8, "DDB")
-  tab.click(css(".lift"))
+  lift(tab)
   for button in ["Undo", "Redo"] {
     tab.click(button)
     expect board(tab) == "BOAWAITA.LEYES" and crossed(tab) == ["", "", "", ""]
@@ -74,12 +74,12 @@ test "a strike that a lift has cleared doesn't come back, and nor does the lift"
 }
 
 test "Undo reaches past a lift, and takes back rubbing out as one move" {
-  tab = open_tab("/?day=2027-03-05")
+  tab = open_day(:friday)
   strike(tab, 16, "AK")
   tab.click(square(0))
   type_keys(tab, "CAMP")
   rub_out(tab)
-  tab.click(css(".lift"))
+  lift(tab)
   expect lifts(tab) == ["Row 4, column 4: ankles"]
 
   tab.click("Undo")
@@ -94,13 +94,13 @@ test "Undo reaches past a lift, and takes back rubbing out as one move" {
 
 test "a restored board can't be undone, but rubbing it out can" {
   tab = open_tab("/")
-  type_keys(tab, monday)
+  type_keys(tab, answer_of(:monday))
   tab.press("ctrl+z")
-  expect board(tab) == monday and not tab.is_visible("Undo")
+  expect board(tab) == answer_of(:monday) and not tab.is_visible("Undo")
   rub_out(tab)
   tab.click("Undo")
   tab.press(each("ctrl+z", "ctrl+shift+z"))
-  expect board(tab) == monday and tab.is_visible("The spell is broken")
+  expect board(tab) == answer_of(:monday) and tab.is_visible("The spell is broken")
 }
 
 test "moves are forgotten on a reload, or once another day has been opened" {
@@ -153,7 +153,7 @@ test "Undo and Redo leave alone whatever a frozen tab has missed" {
   other.store(:unsent, storage_key, tab.stored(:unsent, storage_key))
   match move {
     :strike => strike(other, 6, "I")
-    :lift => other.click(css(".lift"))
+    :lift => lift(other)
     :retyping => for it in ["right", "delete", "o"] { other.press(it) }
   }
 
@@ -177,16 +177,16 @@ test "Undo stays on while another tab plays another day, or changes nothing" {
 }
 
 test "undoing a rubbing out puts the cursor where it was just before, and so does redoing it" {
-  tab = open_tab("/?day=2027-03-07")
+  tab = open_day(:sunday)
   type_keys(tab, "MOP")
   tab.click(square(13))
   expect tab.name_of(square(13)).starts_with("Row 4, column 3:")
   tab.press("space")
   rub_out(tab)
-  expect squares_with(tab, "has-cursor") == [0] and tab.texts(css(".picker h2")) == ["1 Across"]
+  expect squares_with(tab, "has-cursor") == [0] and current_word(tab) == "1 Across"
   for step in [("Undo", "MOP"), ("Redo", "...")] {
     tab.click(step.0)
     expect board(tab) == step.1 + ".".repeat(21)
-    expect squares_with(tab, "has-cursor") == [13] and tab.texts(css(".picker h2")) == ["3 Down"]
+    expect squares_with(tab, "has-cursor") == [13] and current_word(tab) == "3 Down"
   }
 }

@@ -95,21 +95,21 @@ test "a save isn't put on a puzzle that starts the same way" {
   expect resume(other.puzzle, progress_of(played)) == other
 }
 
-const sunday = word_of("MOPONESMUNCHSNOUTYOGATEN")
+const largest_answer = word_of("MOPONESMUNCHSNOUTYOGATEN")
 
 // Saved boards have these in them, so another way of working them out would throw those away.
 expect fingerprint_of(word_of("WEBOX")) == "04ea5c1d"
-expect fingerprint_of(sunday) == "960015ea"
+expect fingerprint_of(largest_answer) == "960015ea"
 
 test "changing any letter of the largest answer, or swapping any two, gives a new fingerprint" {
-  var answers = Set.of([sunday])
-  for square in 0..sunday.size {
+  var answers = Set.of([largest_answer])
+  for square in 0..largest_answer.size {
     for letter in letters {
-      answers.add(sunday[..square] + [letter] + sunday[square + 1..])
+      answers.add(largest_answer[..square] + [letter] + largest_answer[square + 1..])
     }
 
     for other in 0..square {
-      var swapped = copy sunday
+      var swapped = copy largest_answer
       swapped.swap(square, other)
       answers.add(swapped)
     }

@@ -1,5 +1,5 @@
 import test_tabs { BrowserTab, css, open_tab }
-import ../player { is_striking, monday, remark, square, type_keys }
+import ../player { answer_of, is_striking, lift, open_day, remark, rub_out, square, type_keys }
 
 with test_tabs
 
@@ -20,15 +20,15 @@ test "the apprentice follows a game from start to finish" {
 
 test "a lifted square isn't said to rule out a second answer" {
   tab = open_tab("/")
-  tab.click("Lift the spell, 3 left")
+  lift(tab)
   tab.click(square(1))
   expect remark(tab) == "Those feet belong to O or U. It has to make a word in 1 Across too."
 }
 
 test "news of a lift gives way to a win in another tab" {
   (tab, other) = (open_tab("/"), open_tab("/"))
-  tab.click("Lift the spell, 3 left")
-  type_keys(other, monday)
+  lift(tab)
+  type_keys(other, answer_of(:monday))
   expect remark(tab).starts_with("You did it!")
 }
 
@@ -39,12 +39,12 @@ test "after any move in another tab, the apprentice speaks of the board as it is
   if is_lift_refused and move == :lift { return }  // That's refused too, so it isn't a move.
   (tab, other) = (open_tab("/"), open_tab("/"))
   type_keys(tab, if is_lift_refused { "BOAWAITABLEYE" } else { "B" })
-  tab.click(css(".lift"))
+  lift(tab)
   match move {
     :letter => other.press("d")
     :delete => other.press("delete")
-    :rub_out => for label in ["Rub out every letter", "Rub out"] { other.click(label) }
-    :lift => other.click(css(".lift"))
+    :rub_out => rub_out(other)
+    :lift => lift(other, left: 2)
   }
 
   // Turning the cursor twice gets a fresh remark about the same place.
@@ -54,7 +54,7 @@ test "after any move in another tab, the apprentice speaks of the board as it is
 }
 
 test "the apprentice doesn't say that striking is on after another day has turned it off" {
-  tab = open_tab("/?day=2027-03-07")
+  tab = open_day(:sunday)
   type_keys(tab, "MOP")
   for target in [square(1), "Strike", "Saturday, Mar 6", "Sunday, Mar 7"] { tab.click(target) }
   expect not is_striking(tab) and not remark(tab).contains("Striking is on")
@@ -98,12 +98,12 @@ fn Start.reach(self, tab: BrowserTab) {
     :striking => type_keys(tab, "B.")
     :not_striking => type_keys(tab, "B..")
     :last_letter => type_keys(tab, ".BD")
-    :lifted => tab.click(css(".lift"))
+    :lifted => lift(tab)
     :lift_refused => {
       type_keys(tab, "BOAWAITABLEYE")
-      tab.click(css(".lift"))
+      lift(tab)
     }
-    :won => type_keys(tab, monday)
+    :won => type_keys(tab, answer_of(:monday))
   }
 }
 
@@ -146,7 +146,7 @@ test "news goes at the next press, even one that moves and changes nothing" {
 
 test "a square with extra height says why" {
   // Saturday's MULL and MOIST could otherwise be HULL and HOIST.
-  tab = open_tab("/?day=2027-03-06")
+  tab = open_day(:saturday)
   tab.click(square(3))
   expect remark(tab) == "More of this one shows, to rule out a second answer. It’s M."
 }

@@ -1,11 +1,11 @@
-import test_tabs { css, open_tab }
-import ../player { storage_key }
+import test_tabs { css }
+import ../player { open_day, storage_key }
 
 with test_tabs
 
 test "Saturday's squares are in their places, with the mist at each one's height" {
   set_time_limit(2m)
-  tab = open_tab("/?day=2027-03-06")
+  tab = open_day(:saturday)
   board = tab.bounding_box(css(".board"))
   mists = tab.bounding_boxes(css(".mist"))
   var rows: List<List<Text>> = List.filled(6, List.filled(6, "-"))
@@ -38,7 +38,7 @@ fn save_at(height: Int) -> Text {
 
 test "small letters can be read at any height, in the mist and clear of the square's number" {
   set_time_limit(2m)
-  tab = open_tab("/?day=2027-03-07")
+  tab = open_day(:sunday)
   tab.resize(each(360, 1280), 640)
   for height in 1..=9 {
     tab.store(:unsent, storage_key, save_at(height))

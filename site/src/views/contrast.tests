@@ -1,7 +1,7 @@
 // site/test/high_contrast.sh runs this in the page's own colors, and in the high-contrast themes.
 import test_tabs { BoundingBox, browser_only, css, wait }
 import ../player { type_keys }
-import ./screenshots { Picture, Screenshots, cut_out, open_day }
+import ./screenshots { Picture, Screenshots, cut_out, open_enlarged }
 
 with test_tabs
 with Screenshots = process("read_screenshot.mjs")
@@ -14,7 +14,7 @@ fn lightness(picture: Picture, box: BoundingBox, across: F64, down: F64) -> Int 
 test "all the feet on the page stand out from what's behind them" {
   browser_only()
   set_time_limit(2m)
-  tab = open_day(1)
+  tab = open_enlarged(:monday)
   type_keys(tab, "B")
   wait(1s)
   tab.screenshot("ink-contrast")

@@ -1,36 +1,29 @@
 // The ink on a fresh page. `stet test --scripts` runs these, by site/test/ink.sh.
 import test_tabs { browser_only, css }
-import ../player { monday }
+import ../player { answer_of }
 import ../rules/alphabet { Letter, points_along }
-import ./screenshots { Screenshots, blur, distance, flawed_squares, open_day, photograph, spots }
+import ../rules/week { Weekday }
+import ./screenshots {
+  Screenshots, blur, distance, flawed_squares, open_enlarged, photograph, spots,
+}
 
 with test_tabs
 with Screenshots = process("read_screenshot.mjs")
 
-const week: List<(Text, Int)> = [
-  (monday, 7),
-  ("AMPDOEOWNERARELAD", 6),
-  ("CABBORETRUCEAIRSNET", 5),
-  ("ORBAURAFLAMEEVENSEND", 4),
-  ("CAMPALOESNOOPHOURENDS", 3),
-  ("MAPMULLONLYCHICRUSHYET", 2),
-  ("MOPONESMUNCHSNOUTYOGATEN", 1),
-]
-
 test "each day's ink is its answer up to that day's height, and nothing above" {
   browser_only()
   set_time_limit(5m)
-  day = each(1..=7)
-  (answer, top) = week[day - 1]
+  day = each(Weekday.all)
+  (answer, top) = (answer_of(day), 7 - Int(day))
   var tops = List.filled(answer.size, top)
-  if day == 6 { tops[3] = 11 }  // Saturday's second M has extra height.
-  expect flawed_squares(open_day(day), "ink-{day}", answer, tops) == []
+  if day == :saturday { tops[3] = 11 }  // Saturday's second M has extra height.
+  expect flawed_squares(open_enlarged(day), "ink-{day.name}", answer, tops) == []
 }
 
 test "the alphabet's letters are gold up to the day's height, and violet above" {
   browser_only()
   set_time_limit(2m)
-  tab = open_day(3)
+  tab = open_enlarged(:wednesday)
   picture = photograph(tab, ".families", "ink-alphabet")
   boxes = tab.bounding_boxes(css(".families svg"))
   for i, byte in "CGJOUAHMRITYBDELFPKNQSVWXZ".bytes {

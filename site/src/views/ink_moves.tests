@@ -1,34 +1,31 @@
 // The ink after a move. `stet test --scripts` runs these, by site/test/ink_moves.sh.
 import test_tabs { BrowserTab, browser_only, css, wait }
-import ../player { monday, reels, type_keys }
-import ./screenshots { Screenshots, flawed_squares, open_day, photograph }
+import ../player { answer_of, lift_and_wait, reels, type_keys }
+import ./screenshots { Screenshots, flawed_squares, open_enlarged, photograph }
 
 with test_tabs
 with Screenshots = process("read_screenshot.mjs")
-
-const sunday = "MOPONESMUNCHSNOUTYOGATEN"
 
 test "a lift uncovers more ink in its own square, on a phone too" {
   browser_only()
   set_time_limit(5m)
   width = each(1280, 390)
-  tab = open_day(7, width: width)
+  tab = open_enlarged(:sunday, width: width)
   var tops = List.filled(24, 1)
-  for lift in [(20, 5), (7, 6), (0, 7)] {
-    tab.click(css(".lift"))
-    wait(1s)
-    tops[lift.0] = lift.1
-    expect flawed_squares(tab, "ink-lifted-{width}", sunday, tops) == []
+  for spent, raised in [(20, 5), (7, 6), (0, 7)] {
+    lift_and_wait(tab, left: 3 - spent)
+    tops[raised.0] = raised.1
+    expect flawed_squares(tab, "ink-lifted-{width}", answer_of(:sunday), tops) == []
   }
 }
 
 test "the feet still show through a right, a lookalike or a wrong letter" {
   browser_only()
   set_time_limit(2m)
-  tab = open_day(1)
+  tab = open_enlarged(:monday)
   type_keys(tab, "BUX")
   wait(1s)
-  expect flawed_squares(tab, "ink-typed", monday, List.filled(14, 7)) == []
+  expect flawed_squares(tab, "ink-typed", answer_of(:monday), List.filled(14, 7)) == []
 }
 
 // How much of the thickness of an A's bar is above the mist's edge, from 0 to 1.
@@ -47,7 +44,7 @@ test "A's bar is in the mist at the socks, and below it at the shins" {
   browser_only()
   set_time_limit(2m)
   width = each(1280, 390)
-  tab = open_day(2, width: width)
+  tab = open_enlarged(:tuesday, width: width)
   type_keys(tab, "A")
   wait(1s)
   expect part_of_bar_in_mist(tab, "#square-0", "bar-socks-{width}") > 0.5

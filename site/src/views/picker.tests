@@ -1,18 +1,20 @@
 import test_tabs { BrowserTab, css, open_tab }
-import ../player { board, letter_drawn, reels, square, squares_with, type_keys }
+import ../player {
+  board, current_word, letter_drawn, lift, open_day, reels, square, squares_with, type_keys,
+}
 
 with test_tabs
 
-fn heading(tab: BrowserTab) -> List<Text> { tab.texts(css(".picker hgroup > *")) }
+fn verdict(tab: BrowserTab) -> Text { tab.texts(css(".verdict"))[0] }
 
 test "each square of the current word offers its lookalikes" {
   tab = open_tab("/")
   expect reels(tab) == ["BD", "GOU", "A"]
   tab.click("Next word")
-  expect heading(tab) == ["4 Across", "Type a word, or pick its letters."]
+  expect current_word(tab) == "4 Across" and verdict(tab) == "Type a word, or pick its letters."
   expect reels(tab) == ["W", "A", "ITY", "ITY"]
   for _ in 0..3 { tab.click("Previous word") }
-  expect heading(tab)[0] == "3 Down" and reels(tab) == ["A", "ITY", "EL"]
+  expect current_word(tab) == "3 Down" and reels(tab) == ["A", "ITY", "EL"]
 }
 
 test "a letter is picked, swapped, and picked again to take it out" {
@@ -28,36 +30,36 @@ test "a letter is picked, swapped, and picked again to take it out" {
 test "it says how the word stands" {
   tab = open_tab("/")
   type_keys(tab, "DOA")
-  expect heading(tab)[1] == "DOA isn’t in the word list."
+  expect verdict(tab) == "DOA isn’t in the word list."
   tab.click("Row 1, column 2: B")
-  expect heading(tab)[1] == "BOA is in the word list."
+  expect verdict(tab) == "BOA is in the word list."
   tab.click(square(1))
   type_keys(tab, "R")
-  expect heading(tab)[1] == "The R has the wrong feet."
+  expect verdict(tab) == "The R has the wrong feet."
 }
 
 test "an added word isn't orange, and the cursor moves on from it" {
-  tab = open_tab("/?day=2027-03-07")
+  tab = open_day(:sunday)
   type_keys(tab, "ASP")
   expect board(tab).starts_with("ASP.") and squares_with(tab, "unlisted") == []
-  expect heading(tab)[0] == "4 Across"
+  expect current_word(tab) == "4 Across"
 
   tab.click(square(0))
   type_keys(tab, "ASF")
   expect squares_with(tab, "unlisted") == [0, 1, 2]
-  expect heading(tab) == ["1 Across", "ASF isn’t in the word list."]
+  expect current_word(tab) == "1 Across" and verdict(tab) == "ASF isn’t in the word list."
 }
 
 test "an added word is listed on a past date too" {
   tab = open_tab("/?day=2027-01-06")
   tab.click(square(16))
-  expect heading(tab)[0] == "7 Across"
+  expect current_word(tab) == "7 Across"
   type_keys(tab, "FAB")
   expect board(tab).ends_with(".FAB") and tab.count(css(".unlisted, .wrong-feet")) == 0
 }
 
 test "an added word still topples on the wrong feet" {
-  tab = open_tab("/?day=2027-03-01")
+  tab = open_day(:monday)
   type_keys(tab, "EON")
   expect squares_with(tab, "wrong-feet") == [0, 2]
 }
@@ -72,7 +74,7 @@ test "a filling with an added word is marked where the square now shows more" {
 
 test "each column marks as much of its letters as its square shows" {
   tab = open_tab("/")
-  tab.click("Lift the spell, 3 left")
+  lift(tab)
   for index in 0..3 {
     expect strokes_drawn(tab, ".reel:nth-child({index + 1}) button:last-child .feet")
       == strokes_drawn(tab, "#square-{index} .scraps path")

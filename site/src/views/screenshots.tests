@@ -1,6 +1,8 @@
 // Helpers for the tests that look at the pixels that a player sees.
-import test_tabs { BoundingBox, BrowserTab, css, open_tab }
+import test_tabs { BoundingBox, BrowserTab, css }
+import ../player { open_day }
 import ../rules/alphabet { Letter, points_along }
+import ../rules/week { Weekday }
 
 pub port Screenshots {
   // The red, green and blue of each pixel in part of a screenshot, a row at a time.
@@ -86,8 +88,8 @@ pub fn flawed_squares(tab: BrowserTab, name: Str, answer: Str, tops: [Int]) -> L
   found
 }
 
-pub fn open_day(day: Int, width: Int = 1280) -> BrowserTab {
-  tab = open_tab("/?day=2027-03-0{day}")
+pub fn open_enlarged(day: Weekday, width: Int = 1280) -> BrowserTab {
+  tab = open_day(day)
   tab.resize(width, 900, pixel_ratio: pixel_ratio)
   tab
 }

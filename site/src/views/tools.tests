@@ -1,7 +1,7 @@
 import test_tabs { BrowserTab, css, open_tab, wait }
 import ../player {
-  board, crossed, fill_all_but_b, lifts, remark, small_letters, square, squares_with, strike,
-  type_keys,
+  answer_of, board, crossed, fill_all_but_b, lift, lift_and_wait, lifts, open_day, remark, rub_out,
+  small_letters, square, squares_with, strike, type_keys,
 }
 import ../rules/alphabet { feet, strokes_of }
 import ../rules/strokes { path }
@@ -10,7 +10,7 @@ with test_tabs
 
 test "if the words settle every square, three lifts go by lookalikes, and then the button is off" {
   tab = open_tab("/")
-  tab.click("Lift the spell, 3 left")
+  lift(tab)
   expect remark(tab) == "Up it goes! That isn’t G, so it has to be O or U."
   expect tab.name_of(square(1)) == "Row 1, column 3: empty, with the feet of O or U"
   expect tab.attribute(css("#square-1 .scraps path"), "d") == path(feet('O', 8))
@@ -18,7 +18,7 @@ test "if the words settle every square, three lifts go by lookalikes, and then t
 
   for left in [2, 1] {
     wait(1s)
-    tab.click("Lift the spell, {left} left")
+    lift(tab, left: left)
   }
 
   expect squares_with(tab, "lifted") == [1, 5, 6]
@@ -27,21 +27,13 @@ test "if the words settle every square, three lifts go by lookalikes, and then t
   expect tab.is_disabled("Lift the spell, 0 left")
 }
 
-// Friday's rows are CAMP, ALOE, SNOOP, HOUR and ENDS.
-const friday = "/?day=2027-03-05"
-
-fn lift(tab: BrowserTab) {
-  tab.click(css(".lift"))
-  wait(1s)
-}
-
 test "lifts go to the squares that their words leave in doubt" {
-  tab = open_tab(friday)
-  lift(tab)
+  tab = open_day(:friday)
+  lift_and_wait(tab)
   expect lifts(tab) == ["Row 4, column 4: ankles"]
-  lift(tab)
+  lift_and_wait(tab, left: 2)
   expect lifts(tab) == ["Row 1, column 2: ankles", "Row 4, column 4: ankles"]
-  lift(tab)
+  lift_and_wait(tab, left: 1)
   expect lifts(tab)
     == ["Row 1, column 2: ankles", "Row 1, column 4: socks", "Row 4, column 4: ankles"]
 }
@@ -49,22 +41,22 @@ test "lifts go to the squares that their words leave in doubt" {
 // The rows are ATE, ALOE, CRAWL, AIRS and RAM. AHA across and OHM down leave a square A, H or R.
 test "a lift counts the added words" {
   tab = open_tab("/?day=2027-02-24")
-  lift(tab)
+  lift_and_wait(tab)
   expect lifts(tab) == ["Row 5, column 2: socks"]
 }
 
 test "the apprentice and the picker name lookalikes, even those that the words rule out" {
-  tab = open_tab(friday)
-  lift(tab)
+  tab = open_day(:friday)
+  lift_and_wait(tab)
   expect remark(tab) == "Up it goes! That isn’t K or N, so it has to be A, H, M or R."
   for letter in "AHMR".chars { expect tab.is_visible("Row 4, column 4: {letter}") }
 }
 
 test "a lift goes by the right letters that are in, and ignores the wrong ones" {
   (typed, column) = each(("CAMP", 1), ("SNAP", 4))
-  tab = open_tab(friday)
+  tab = open_day(:friday)
   type_keys(tab, typed)
-  lift(tab)
+  lift_and_wait(tab)
   expect lifts(tab) == ["Row 4, column {column}: ankles"]
 }
 
@@ -76,9 +68,9 @@ test "a lift doesn't count struck wrong letters, and ignores a strike on the rig
     ("AHMR", "Row 4, column 4: heels", "N"),
   )
 
-  tab = open_tab(friday)
+  tab = open_day(:friday)
   strike(tab, 16, struck)
-  lift(tab)
+  lift_and_wait(tab)
   expect lifts(tab) == [raised] and small_letters(tab, 16) == left
   expect not remark(tab).contains("cleared")
 }
@@ -87,12 +79,12 @@ test "a lift is refused if strikes settle the last square, and clears them if th
   tab = open_tab("/")
   fill_all_but_b(tab)
   strike(tab, 8, "D")
-  lift(tab)
+  lift_and_wait(tab)
   expect remark(tab).starts_with("Save it! The feet and your strikes already tell you")
   expect tab.is_enabled("Lift the spell, 3 left")
 
   strike(tab, 8, "DB")
-  lift(tab)
+  lift_and_wait(tab)
   expect lifts(tab) == ["Row 3, column 2: waist"] and crossed(tab) == ["", "", "", ""]
   expect remark(tab)
     == "Up it goes! That isn’t D, so it has to be B. You’d struck that out, so I’ve cleared the strikes."
@@ -100,13 +92,13 @@ test "a lift is refused if strikes settle the last square, and clears them if th
 }
 
 test "a lift keeps its height after rubbing out, after a reload and in another tab" {
-  (tab, other) = (open_tab(friday), open_tab(friday))
+  (tab, other) = (open_day(:friday), open_day(:friday))
   tab.click(square(13))
   type_keys(tab, "HOUR")
-  lift(tab)
+  lift_and_wait(tab)
   expect tab.attribute(css("#square-11 .scraps path"), "d") == path(strokes_of('O'))
 
-  for label in ["Rub out every letter", "Rub out"] { tab.click(label) }
+  rub_out(tab)
   tab.reload()
   for it in [tab, other] {
     expect board(it) == ".".repeat(21) and lifts(it) == ["Row 3, column 4: head"]
@@ -123,7 +115,7 @@ test "a double click spends one lift" {
 test "a lift isn't spent when only the S is left" {
   tab = open_tab("/")
   type_keys(tab, "BOAWAITABLEYE")
-  tab.click("Lift the spell, 3 left")
+  lift(tab)
   expect remark(tab).starts_with("Save it!") and tab.is_enabled("Lift the spell, 3 left")
 }
 
@@ -131,24 +123,22 @@ test "rubbing out asks first, and doesn't give lifts back" {
   tab = open_tab("/")
   expect tab.is_disabled("Rub out every letter")
   type_keys(tab, "BOA")
-  tab.click("Lift the spell, 3 left")
+  lift(tab)
   tab.click("Rub out every letter")
   type_keys(tab, "W")
   tab.click("Keep them")
   expect board(tab) == "BOA..........."
 
-  tab.click("Rub out every letter")
-  tab.click("Rub out")
+  rub_out(tab)
   type_keys(tab, "D")
   expect board(tab) == "D............." and tab.is_enabled("Lift the spell, 2 left")
 }
 
 test "the largest board can be won, and all of it rubbed out" {
-  tab = open_tab("/?day=2027-03-07")
-  type_keys(tab, "MOPONESMUNCHSNOUTYOGATEN")
+  tab = open_day(:sunday)
+  type_keys(tab, answer_of(:sunday))
   expect tab.is_visible("12 words restored from the soles up, with no lifts.")
-  tab.click("Rub out every letter")
-  tab.click("Rub out")
+  rub_out(tab)
   expect board(tab) == ".".repeat(24)
 }
 
@@ -177,7 +167,7 @@ fn expect_lift_fits(tab: BrowserTab, width: Int, height: Int) {
 
 test "the lift button's label and its three stars fit inside it on phones and small tablets" {
   set_time_limit(2m)
-  tab = open_tab("/?day=2027-03-07")
+  tab = open_day(:sunday)
   for size in [
     (320, 568), (359, 568), (360, 640), (740, 360), (744, 1133), (768, 1024), (800, 1280),
   ] {
@@ -189,6 +179,6 @@ test "the lift button's label and its three stars fit inside it on phones and sm
 test "they fit at every width" {
   set_time_limit(5m)
   from = 320 + 180 * each(0..4)
-  tab = open_tab("/?day=2027-03-07")
+  tab = open_day(:sunday)
   for width in from..from + 180 { expect_lift_fits(tab, width, 640) }
 }

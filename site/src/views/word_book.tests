@@ -1,5 +1,5 @@
 import test_tabs { BrowserTab, css, open_tab }
-import ../player { board, square, strike, type_keys }
+import ../player { board, current_word, open_day, square, strike, type_keys }
 
 with test_tabs
 
@@ -18,7 +18,7 @@ test "the list can be searched, without typing on the board" {
 }
 
 test "the added words are found in their places among the rest" {
-  tab = open_tab("/?day=2027-03-07")
+  tab = open_day(:sunday)
   tab.click("Word list")
   for run in ["AGO AHA AID", "END EON ERA", "EYE FAB FAD", "HUG HUH HUM", "SON SOP SOW"] {
     expect tab.texts(css(".words"))[0].contains(run)
@@ -43,7 +43,7 @@ test "it can be narrowed to the current word's feet" {
 }
 
 test "words that use a struck letter come last and crossed through, among those with the feet" {
-  tab = open_tab("/?day=2027-03-07")
+  tab = open_day(:sunday)
   strike(tab, 0, "AKNRX")
   tab.press("space")
   tab.click("Word list")
@@ -69,12 +69,12 @@ fn is_open_at(tab: BrowserTab, length: Int) -> Bool {
 
 test "it opens at the words of the current word's length, and goes back to them in a search" {
   set_time_limit(2m)
-  tab = open_tab("/?day=2027-03-07")
+  tab = open_day(:sunday)
   tab.resize(360, 640)
   tab.press("space")
   for word in [(0, "1 Down", 3), (1, "2 Down", 4), (2, "3 Down", 5)] {
     if word.0 > 0 { tab.click(square(word.0)) }
-    expect tab.texts(css(".picker h2")) == [word.1]
+    expect current_word(tab) == word.1
     tab.click("Word list")
     expect is_open_at(tab, word.2) and tab.is_focused("Starts with")
     type_keys(tab, "S")
