@@ -1,8 +1,9 @@
 import test_tabs { BrowserTab, TabStorageArea, css, open_tab, wait }
 import ./player {
   answer_of, board, lift, lifts, open_day, remark, rub_out, small_letters, square, squares_with,
-  storage_key, strike, type_keys,
+  strike, type_keys,
 }
+import ./saves { diary_text, storage_key, store_save }
 
 with test_tabs
 
@@ -76,14 +77,12 @@ test "a save that can't be read gives a fresh board" {
 }
 
 // Monday's board with three letters and two lifts, as the first release saved it.
-const mondays_save =
+const first_releases_save =
   `{"fingerprint":"aae16604","entries":"BO...........S","lifted":[1,5],"is_solved":false}`
-
-fn diary_with(date: Str, save: Str) -> Text { `{"days":{"` + date + `":` + save + `}}` }
 
 test "a board that the first release saved still opens" {
   tab = open_tab("/")
-  tab.store(:local, storage_key, diary_with("2027-03-01", mondays_save))
+  store_save(tab, "2027-03-01", first_releases_save, area: :local)
   tab.reload()
   expect board(tab) == "BO...........S" and squares_with(tab, "lifted") == [1, 5]
 }
@@ -92,7 +91,7 @@ test "lifts that were saved without heights keep theirs, through later moves too
   tab = open_day(:thursday)
   save =
     `{"fingerprint":"89ad8e53","entries":"....................","lifted":[16,0],"is_solved":false}`
-  tab.store(each(:unsent, :local), storage_key, diary_with("2027-03-04", save))
+  store_save(tab, "2027-03-04", save, area: each(:unsent, :local))
   for typed in ["", "ORB"] {
     type_keys(tab, typed)
     tab.reload()
@@ -103,8 +102,9 @@ test "lifts that were saved without heights keep theirs, through later moves too
 
 test "a save from before strikes opens with its letters, its lifts at their heights, and none" {
   tab = open_tab("/")
-  save = mondays_save.replace("[1,5]", `[1,5],"heights":[10,8]`)
-  tab.store(:unsent, storage_key, diary_with("2027-03-01", save))
+  save = `{"fingerprint":"aae16604","entries":"BO...........S","lifted":[1,5],"heights":[10,8],`
+    + `"is_solved":false}`
+  store_save(tab, "2027-03-01", save)
   tab.reload()
   expect board(tab) == "BO...........S" and tab.count(css(".unstruck, .struck")) == 0
   expect lifts(tab) == ["Row 1, column 3: head", "Row 2, column 3: waist"]
@@ -115,7 +115,7 @@ test "a save from before the added words keeps its letters, strikes and lift, an
   save = `{"fingerprint":"eb2e460f","entries":"CAMP.................","lifted":[13],"heights":[5],`
     + `"strikes":["","","","","","","","","","","","","","","","","AK","","","",""],`
     + `"is_solved":false,"revision":7}`
-  tab.store(:unsent, storage_key, diary_with("2027-03-05", save))
+  store_save(tab, "2027-03-05", save)
   tab.reload()
   expect board(tab) == "CAMP................." and lifts(tab) == ["Row 4, column 1: ankles"]
   expect small_letters(tab, 16) == "HMNR" and tab.is_enabled("Lift the spell, 2 left")
@@ -127,7 +127,7 @@ test "on a day that now shows more, a save keeps its letters and its lift, and i
   tab = open_tab("/?day=2027-03-08")
   save = `{"fingerprint":"5f8681d6","entries":"BOAFUND.......","lifted":[12],"heights":[8],`
     + `"strikes":["","","","","","","","","","","","D","",""],"is_solved":false,"revision":9}`
-  tab.store(:unsent, storage_key, diary_with("2027-03-08", save))
+  store_save(tab, "2027-03-08", save)
   tab.reload()
   expect board(tab) == "BOAFUND......." and lifts(tab) == ["Row 4, column 2: waist"]
   expect tab.name_of(square(11)) == "Row 4, column 1: empty, with the feet of D"
@@ -136,7 +136,7 @@ test "on a day that now shows more, a save keeps its letters and its lift, and i
 
 test "the first release's board outlasts playing another day, and can be added to or rubbed out" {
   tab = open_day(:tuesday)
-  tab.store(:local, storage_key, diary_with("2027-03-01", mondays_save), is_heard: false)
+  store_save(tab, "2027-03-01", first_releases_save, area: :local, is_heard: false)
   type_keys(tab, "A")
   tab.click("Monday, Today")
   tab.click(square(3))
@@ -151,22 +151,21 @@ test "the first release's board outlasts playing another day, and can be added t
 
 test "one day's damaged save doesn't lose another day" {
   tab = open_day(:tuesday)
-  damaged = `,"2027-03-02":` + each(`{}`, "null")
-  area: TabStorageArea = each(:unsent, :local)
-  tab.store(area, storage_key, diary_with("2027-03-01", mondays_save + damaged))
+  text = diary_text([("2027-03-01", first_releases_save), ("2027-03-02", each(`{}`, "null"))])
+  tab.store(each(:unsent, :local), storage_key, text)
   tab.reload()
   type_keys(tab, "A")
   tab.visit("/")
   expect board(tab) == "BO...........S"
 }
 
-const latest_save = mondays_save
-  .replace("[1,5]", `[1,5],"heights":[8,8],"strikes":["D"]`)
-  .replace("false", `false,"revision":7`)
+// A save with every part that this version writes.
+const latest_save = `{"fingerprint":"aae16604","entries":"BO...........S","lifted":[1,5],`
+  + `"heights":[8,8],"strikes":["D"],"is_solved":false,"revision":7}`
 
 test "whatever is in one day's save, the others are kept" (part: SavePart, junk: Junk) {
   damaged = latest_save.replace(part.text, junk.json())
-  text = diary_with("2027-02-22", damaged + `,"2027-03-01":` + latest_save)
+  text = diary_text([("2027-02-22", damaged), ("2027-03-01", latest_save)])
   read_back = read_diary(text) else panic("every day was lost")
   expect read_back.days.get("2027-03-01").map(it => json.encode(it)) == latest_save
 }
@@ -197,17 +196,25 @@ fn Junk.json(self) -> Text {
   }
 }
 
+// March 1's board, with three letters and two lifts.
+const two_lifts = Progress {
+  fingerprint: "aae16604",
+  entries: "BO...........S",
+  lifted: [1, 5],
+  is_solved: false,
+}
+
 test "a date whose puzzle has changed starts afresh" {
   tab = open_tab("/?day=2027-02-22")
-  tab.store(:unsent, storage_key, diary_with("2027-02-22", mondays_save))
+  store_save(tab, "2027-02-22", first_releases_save)
   tab.reload()
   expect board(tab) == ".............." and tab.is_enabled("Lift the spell, 3 left")
 }
 
 test "a restored day keeps its tick when its puzzle changes, until it's played again" {
   tab = open_tab("/?day=2027-02-22")
-  won = `{"fingerprint":"aae16604","entries":"BOAWAITABLEYES","lifted":[],"is_solved":true}`
-  tab.store(:unsent, storage_key, diary_with("2027-02-22", won))
+  won = Progress { ..two_lifts, entries: answer_of(:monday), is_solved: true }
+  store_save(tab, "2027-02-22", json.encode(won))
   tab.reload()
   expect board(tab) == ".............." and tab.is_enabled("Lift the spell, 3 left")
   expect tab.is_visible("Monday, Feb 22, restored") and tab.count(css(".tick")) == 1
@@ -216,48 +223,52 @@ test "a restored day keeps its tick when its puzzle changes, until it's played a
 }
 
 // A tab that's frozen, or in the browser's back/forward cache, isn't told what another one saves.
-fn tab_that_missed(save: Str) -> BrowserTab {
+fn tab_that_missed(save: Progress) -> BrowserTab {
   tab = open_tab("/")
   type_keys(tab, "B")
   tab.click(square(3))
-  tab.store(:unsent, storage_key, diary_with("2027-03-01", save), is_heard: false)
+  store_save(tab, "2027-03-01", json.encode(save), is_heard: false)
   tab
 }
 
 test "typing in a tab that missed some moves doesn't undo them" {
-  tab = tab_that_missed(mondays_save)
+  tab = tab_that_missed(two_lifts)
   type_keys(tab, "W")
   expect board(tab) == "BO.W.........S" and tab.is_enabled("Lift the spell, 1 left")
 }
 
 test "a tab that missed a strike keeps it, and can't strike the last letter" {
-  save = mondays_save.replace("[1,5]", `[],"strikes":["","","","","","","IY"]`)
-  tab = tab_that_missed(save)
+  tab = tab_that_missed(Progress {
+    ..two_lifts,
+    lifted: [],
+    strikes: ["", "", "", "", "", "", "IY"],
+  })
+
   strike(tab, 6, each("I", "T"))
   expect small_letters(tab, 6) == "T" and board(tab) == "BO...........S"
 }
 
 test "a tab that missed two lifts only has the third" {
-  tab = tab_that_missed(mondays_save)
+  tab = tab_that_missed(two_lifts)
   lift(tab)
   expect squares_with(tab, "lifted") == [1, 5, 6] and tab.is_disabled("Lift the spell, 0 left")
 }
 
 test "a tab that missed all three lifts has none, and doesn't say to save one" {
-  tab = tab_that_missed(mondays_save.replace("[1,5]", "[1,5,6]"))
+  tab = tab_that_missed(Progress { ..two_lifts, lifted: [1, 5, 6] })
   lift(tab)
   expect squares_with(tab, "lifted") == [1, 5, 6] and tab.is_disabled("Lift the spell, 0 left")
   expect remark(tab) == "I’d know those feet anywhere. Only W stands like that."
 }
 
 test "a tab that missed the win says so, and spends no lift" {
-  tab = tab_that_missed(mondays_save.replace("BO...........S", answer_of(:monday)))
+  tab = tab_that_missed(Progress { ..two_lifts, entries: answer_of(:monday) })
   lift(tab)
   expect remark(tab).starts_with("You did it!") and squares_with(tab, "lifted") == [1, 5]
 }
 
 test "rubbing out in a tab that missed some lifts doesn't give them back" {
-  tab = tab_that_missed(mondays_save)
+  tab = tab_that_missed(two_lifts)
   rub_out(tab)
   expect board(tab) == ".............." and tab.is_enabled("Lift the spell, 1 left")
 }

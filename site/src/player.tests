@@ -20,8 +20,6 @@ pub fn answer_of(day: Weekday) -> Text { rows_of(day).replace(" ", "") }
 
 pub fn open_day(day: Weekday) -> BrowserTab { open_tab("/?day=2027-03-0{Int(day) + 1}") }
 
-pub const storage_key = "only-the-feet-show"
-
 pub fn type_keys(tab: BrowserTab, text: Str) {
   for key in text.lower_ascii().chars { tab.press("{key}") }
 }

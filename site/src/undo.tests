@@ -1,8 +1,9 @@
 import test_tabs { BrowserTab, open_tab }
 import ./player {
   answer_of, board, crossed, current_word, fill_all_but_b, lift, lifts, open_day, remark, rub_out,
-  small_letters, square, squares_with, storage_key, strike, type_keys,
+  small_letters, square, squares_with, strike, type_keys,
 }
+import ./saves { storage_key }
 
 with test_tabs
 

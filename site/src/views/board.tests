@@ -1,5 +1,8 @@
+import json
 import test_tabs { css }
-import ../player { open_day, storage_key }
+import ../player { open_day }
+import ../rules/progress { Progress }
+import ../saves { store_save }
 
 with test_tabs
 
@@ -26,14 +29,17 @@ test "Saturday's squares are in their places, with the mist at each one's height
 }
 
 // Sunday's first M, first O and last T are lifted to one height, and each has a letter struck.
-fn save_at(height: Int) -> Text {
-  strikes = `"H","U",` + `"",`.repeat(19) + `"I"`
-  `{"days":{"2027-03-07":{"fingerprint":"960015ea","entries":"","is_solved":false,`
-    + `"lifted":[0,1,21],"heights":[`
-    + "{height},{height},{height}"
-    + `],"strikes":[`
-    + strikes
-    + "]}}}"
+fn lifted_to(height: Int) -> Progress {
+  var strikes: List<Text> = List.filled(24, "")
+  (strikes[0], strikes[1], strikes[21]) = ("H", "U", "I")
+  Progress {
+    fingerprint: "960015ea",
+    entries: "",
+    lifted: [0, 1, 21],
+    heights: [height, height, height],
+    strikes,
+    is_solved: false,
+  }
 }
 
 test "small letters can be read at any height, in the mist and clear of the square's number" {
@@ -41,7 +47,7 @@ test "small letters can be read at any height, in the mist and clear of the squa
   tab = open_day(:sunday)
   tab.resize(each(360, 1280), 640)
   for height in 1..=9 {
-    tab.store(:unsent, storage_key, save_at(height))
+    store_save(tab, "2027-03-07", json.encode(lifted_to(height)))
     for square in if height < 8 { [0, 1, 21][..] } else { [1, 21][..] } {
       mist = tab.bounding_box(css("#square-{square} .mist"))
       number = tab.bounding_box(css("#square-{square} small"))
