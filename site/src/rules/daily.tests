@@ -2,7 +2,6 @@ import codec
 import sha256
 import ./alphabet { Letter, feet, letters, spell }
 import ./strokes
-import ./word_list { Word, words }
 
 fn january(day: Int) -> time.Date { time.Date.of(2027, 1, day) else panic("there's no such day") }
 
@@ -65,20 +64,23 @@ test "three words need their crossings on a Monday, and one more on each later d
 }
 
 // The answer's rows, and then each square's height.
-fn written(puzzle: Puzzle) -> Text {
+fn written(puzzle: Puzzle, heights: [Height]) -> Text {
   var rows: List<List<Text>> = List.filled(puzzle.grid.side, List.filled(puzzle.grid.side, "#"))
   for square, place in puzzle.grid.places {
     rows[place.row][place.column] = spell([puzzle.answer[square]])
   }
 
-  "{rows.map(row => row.join("")).join(" ")} {puzzle.heights.map(it => "{it}").join("")}"
+  "{rows.map(row => row.join("")).join(" ")} {heights.map(it => "{it}").join("")}"
 }
 
 fn puzzle_of(date: Str) -> Puzzle {
   puzzle_for(time.Date.parse(date) else panic("it isn't a date"))
 }
 
-fn puzzle_on(date: Str) -> Text { written(puzzle_of(date)) }
+fn puzzle_on(date: Str) -> Text {
+  puzzle = puzzle_of(date)
+  written(puzzle, puzzle.heights)
+}
 
 // People have played and saved these puzzles. If either of the next two tests fails, the change has
 // given a date another puzzle, and would throw away its saved boards.
@@ -96,32 +98,35 @@ test puzzle_on {
   "9999-12-31" => "#PLUS #LARK TANGY ONCE# NEED# 333333333333333333333"
 }
 
-// On these days an added word makes a second filling, so one square shows more than it first did.
-const raised_since: List<(Text, Text)> = [
-  ("#BOA FUND ARCS DYE# 77777777777777", "#BOA FUND ARCS DYE# 77777777777877"),
-  (
-    "##LAY #MEME HOMES UPON# MEN## 5555555555555555555",
-    "##LAY #MEME HOMES UPON# MEN## 5555555555555555855",
-  ),
-  (
-    "CAP### ORES## PEAKS# #AREAS ##LIFE ###NET 111111111111111111111111",
-    "CAP### ORES## PEAKS# #AREAS ##LIFE ###NET 511111111111111111111111",
-  ),
+// On these dates an added word makes a second filling, so they show more than they first did.
+const unsettled: List<(Text, Text)> = [
+  ("2026-11-16", "#YAK HOLE UGLY MAY# 77787777777877"),
+  ("2027-03-08", "#BOA FUND ARCS DYE# 77777777777877"),
+  ("2027-04-28", "##LAY #MEME HOMES UPON# MEN## 5555555555555555855"),
+  ("2027-12-26", "CAP### ORES## PEAKS# #AREAS ##LIFE ###NET 511111111111111111111111"),
+  ("2028-12-20", "##WHY #TREE FAIRS ACNE# DOG## 5555555855555555855"),
+  ("2029-01-13", "###FAR ##LILY ##AXLE CAGE## OWED## PER### 2222222222252522222222"),
+  ("2032-05-03", "#FAD RUBY ISLE BEE# 77877777777777"),
+  ("2032-11-19", "#ARCS #MAUL HURRY USES# MERE# 333333333333333338333"),
+  ("2035-12-22", "###FAD ##DATA ##ICED PORT## RUGS## ORE### 8282222222222222222222"),
 ]
 
 // Nothing proves that the search for a puzzle ends, so this tries every shape with every batch.
 test "every day of a year gets a puzzle of its own, and the one that it has always had" {
   set_time_limit(5m)
-  puzzles = january(1).through(time.Date { year: 2028, month: 1, day: 6 }).map(puzzle_for)
+  dates = january(1).through(time.Date { year: 2028, month: 1, day: 6 })
+  puzzles = dates.map(puzzle_for)
   expect Set.of(puzzles.map(it => it.answer)).size == 53 * 7
-  var year = puzzles.map(written).join("\n")
-  for change in raised_since {
-    (before, now) = change
-    expect year.contains(now)
-    year = year.replace(now, before)
+
+  // The record is from before the added words, when its unsettled dates had no extra height.
+  var year = List<Text>()
+  for i, date in dates {
+    bare = List.filled(puzzles[i].heights.size, weekday_of(date).showing)
+    is_unsettled = unsettled.any(it => it.0 == "{date}")
+    year.push(written(puzzles[i], if is_unsettled { bare } else { puzzles[i].heights }))
   }
 
-  expect codec.hex(sha256.sha256(year))
+  expect codec.hex(sha256.sha256(year.join("\n")))
     == "410101dde14201256477ec7353d3f8a27446e67ad75b3ff8033efe594b4887d8"
 }
 
@@ -145,18 +150,7 @@ test "a plain count finds one filling on days when an added word would have made
 }
 
 test "the dates from 2026 to 2035 that an added word unsettles keep their answers and heights" {
-  (date, puzzle) = each(
-    ("2026-11-16", "#YAK HOLE UGLY MAY# 77787777777877"),
-    ("2027-03-08", "#BOA FUND ARCS DYE# 77777777777877"),
-    ("2027-04-28", "##LAY #MEME HOMES UPON# MEN## 5555555555555555855"),
-    ("2027-12-26", "CAP### ORES## PEAKS# #AREAS ##LIFE ###NET 511111111111111111111111"),
-    ("2028-12-20", "##WHY #TREE FAIRS ACNE# DOG## 5555555855555555855"),
-    ("2029-01-13", "###FAR ##LILY ##AXLE CAGE## OWED## PER### 2222222222252522222222"),
-    ("2032-05-03", "#FAD RUBY ISLE BEE# 77877777777777"),
-    ("2032-11-19", "#ARCS #MAUL HURRY USES# MERE# 333333333333333338333"),
-    ("2035-12-22", "###FAD ##DATA ##ICED PORT## RUGS## ORE### 8282222222222222222222"),
-  )
-
+  (date, puzzle) = each(unsettled)
   expect puzzle_on(date) == puzzle
 }
 

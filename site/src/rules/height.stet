@@ -1,6 +1,7 @@
 // How much of a letter shows, counted in notches from the ground.
 pub type Height = Int where 1 <= it <= full_height
 
+pub const waist = 8
 pub const full_height = 10
 
 // A letter is 18 units tall. The notches are close together around the feet, where the game is

@@ -1,13 +1,11 @@
 import ../focus
 import ../keyboard
 import ../rules/alphabet { Letter, feet, spell, strokes_of }
-import ../rules/height { Height, top_of }
+import ../rules/height { Height, top_of, waist }
 import ../rules/review
 import ../rules/strokes { Stroke, path }
 import ../session
 import ../wording
-
-const waist = 8
 
 pub view Board() {
   grid = session.game.puzzle.grid
