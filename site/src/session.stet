@@ -8,6 +8,7 @@ import ./rules/cursor { Cursor, start_of }
 import ./rules/daily
 import ./rules/game { Game }
 import ./rules/grid { Direction }
+import ./rules/lifts
 import ./rules/moves { Moves, Replay }
 import ./rules/progress { Progress, progress_of, resume }
 import ./rules/review { judge }
@@ -128,7 +129,7 @@ pub action lift() {
 
   catch_up_with_other_tabs()
   var next = copy @game
-  square = next.lift() else {
+  square = lifts.lift(edit next) else {
     if next.lifts_left() > 0 and not next.is_solved() { say(remarks.nothing_to_lift(next), next) }
     return
   }

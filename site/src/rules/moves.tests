@@ -1,3 +1,4 @@
+import ./lifts { lift }
 import ./samples { struck, typed, web_and_box }
 
 type Square = Int where 0 <= it < 5
@@ -32,7 +33,7 @@ test "Undo and Redo agree with a plain model, whatever lifts come between" (pres
       :strike(square, nth) => _ = game.strike(square, lookalike(game, square, nth))
       :rub_out => game.rub_out()
       :lift => {
-        _ = game.lift()
+        _ = lift(edit game)
         continue
       }
       :undo | :redo => {
@@ -61,7 +62,7 @@ test "only the move whose strikes a lift has cleared says so" {
   var game = typed(mistaken, "W"), moves = Moves()
   moves.record(fresh, mistaken, Cursor {})
   moves.record(mistaken, game, Cursor {})
-  game.repeat_lift(2, 8)
+  game.lift_at(2, 8)
   replays = [
     moves.undo(edit game),
     moves.undo(edit game),

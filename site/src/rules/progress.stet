@@ -5,6 +5,7 @@ import ./alphabet { Letter }
 import ./game { Game }
 import ./height { Height }
 import ./puzzle { Puzzle }
+import ./saved_lifts { counted_lookalikes, repeat_lift }
 
 // `entries` has a dot for each empty square. `heights` has how much now shows of each square in
 // `lifted`, and `strikes` has each square's struck letters. Earlier versions saved neither. The
@@ -118,7 +119,7 @@ pub fn resume(take puzzle: Puzzle, saved: Progress?) -> Game {
 
   // An earlier version's lifts all counted lookalikes, and come back as high as they were.
   claim if is_own and saved is some(own) and own.heights.is_empty() {
-    result.counted_lookalikes(start)
+    counted_lookalikes(result, start)
   }
 
   var game = Game(puzzle)
@@ -136,7 +137,7 @@ pub fn resume(take puzzle: Puzzle, saved: Progress?) -> Game {
       }
     }
 
-    game.repeat_lift(square, progress.height_of_lift(i))
+    repeat_lift(edit game, square, progress.height_of_lift(i))
   }
 
   for square in 0..game.entries.size { game.set_strikes(square, progress.struck_at(square)) }

@@ -1,6 +1,7 @@
 import time
 import ./alphabet { letters, spell }
 import ./daily
+import ./lifts { lift }
 import ./samples { game_of, game_on, typed, web_and_box }
 import ./word_list { word_of, words }
 
@@ -17,7 +18,7 @@ test "any game comes back as it was saved" (moves: List<Move>) {
         options = game.puzzle.options[square]
         _ = game.strike(square, options[Int(nth) % options.size])
       }
-      :lift => _ = game.lift()
+      :lift => _ = lift(edit game)
     }
   }
 
@@ -29,7 +30,7 @@ test "lifts that counted the words come back, whatever is entered after them" {
   puzzle = copy game.puzzle
   for text in ["", spell(puzzle.answer[..9]), ".........", spell(puzzle.answer)] {
     game = typed(game, text)
-    _ = game.lift()
+    _ = lift(edit game)
     expect resume(puzzle, json.try_decode<Progress>(json.encode(progress_of(game)))) == game
   }
 }
@@ -90,7 +91,7 @@ test "another puzzle's save is ignored" {
 
 test "a save isn't put on a puzzle that starts the same way" {
   var played = typed(web_and_box(), "WEBOX")
-  played.repeat_lift(1, none)
+  repeat_lift(edit played, 1, none)
   other = game_of("... ##. ##.", each("WEBEG", "WEBOW"), 1)
   expect resume(other.puzzle, progress_of(played)) == other
 }
