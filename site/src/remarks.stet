@@ -3,6 +3,7 @@ import ./rules/alphabet { Letter }
 import ./rules/cursor { Cursor }
 import ./rules/game { Game }
 import ./rules/height { Height, body_part }
+import ./rules/lifts { Lift }
 import ./rules/review { judge }
 import ./wording { either }
 
@@ -25,11 +26,11 @@ pub fn nothing_to_lift(game: Game) -> Text {
   "Save it! {clues} already tell you every letter that you still need."
 }
 
-pub fn after_lift(before: Game, after: Game, square: Int) -> Text {
-  left = after.puzzle.options[square]
-  ruled_out = before.puzzle.options[square].filter(letter => not left.has(letter))
+pub fn after_lift(before: Game, after: Game, lift: Lift) -> Text {
+  left = after.puzzle.options[lift.square]
+  ruled_out = before.puzzle.options[lift.square].filter(letter => not left.has(letter))
   news = "Up it goes! That isn’t {either(ruled_out)}, so it has to be {either(left)}."
-  if not after.has_only(square, before.strikes[square]) { return news }
+  if not lift.has_cleared { return news }
   "{news} You’d struck {if left.size == 1 { "that" } else { "those" }} out, so I’ve cleared the strikes."
 }
 

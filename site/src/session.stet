@@ -129,13 +129,13 @@ pub action lift() {
 
   catch_up_with_other_tabs()
   var next = copy @game
-  square = lifts.lift(edit next) else {
+  made = lifts.lift(edit next) else {
     if next.lifts_left() > 0 and not next.is_solved() { say(remarks.nothing_to_lift(next), next) }
     return
   }
 
-  move_to(Cursor { ..@cursor, square })
-  say(remarks.after_lift(@game, next, square), next)
+  move_to(Cursor { ..@cursor, square: made.square })
+  say(remarks.after_lift(@game, next, made), next)
   save(next)
 
   // The mist takes this long to rise, and a double click mustn't spend two lifts.

@@ -130,18 +130,19 @@ pub spec fn Game.tidied(self, square: Int, struck: [Letter]) -> List<Letter> {
 }
 
 // Replaces a square's strikes with these, which may be from a save or from before a lift.
-pub fn Game.set_strikes(edit self, square: Int, struck: [Letter]) {
+// Returns true if they'd have left it no lookalike, and so were all cleared.
+pub fn Game.set_strikes(edit self, square: Int, struck: [Letter]) -> ignorable Bool {
   require 0 <= square < @entries.size
   claim @strikes[square] == @tidied(square, struck)
+  claim result
+    == every letter in @puzzle.options[square] { struck.has(letter) and @entries[square] != letter }
+
   claim @only_marked(square, old self) and @entries == old @entries
 
   kept = struck.filter(letter => @puzzle.options[square].has(letter) and @entries[square] != letter)
-  @strikes[square] = if @has_only(square, kept) { [] } else { kept }
-}
-
-// Whether all of a square's lookalikes are among these letters.
-pub fn Game.has_only(self, square: Int, among: [Letter]) -> Bool {
-  @puzzle.options[square].all(letter => among.has(letter))
+  would_leave_nothing = @puzzle.options[square].all(letter => kept.has(letter))
+  @strikes[square] = if would_leave_nothing { [] } else { kept }
+  would_leave_nothing
 }
 
 pub fn Game.lifts_left(self) -> Int { lifts_allowed - @lifted.size }
@@ -159,8 +160,9 @@ pub spec fn Game.began_as(self, start: Puzzle) -> Bool {
     }
 }
 
-// Spends a lift on a square, and tidies its strikes. lifts.stet chooses the square and the height.
-pub fn Game.lift_at(edit self, square: Int, height: Height) {
+// Spends a lift on a square, and tidies its strikes. Returns true if that cleared them, as
+// `set_strikes` does. lifts.stet chooses the square and the height.
+pub fn Game.lift_at(edit self, square: Int, height: Height) -> ignorable Bool {
   require @lifts_left() > 0 and 0 <= square < @entries.size and height >= @puzzle.heights[square]
   spec was = old self
   claim @lifted == was.lifted + [square] and @entries == was.entries
@@ -172,6 +174,8 @@ pub fn Game.lift_at(edit self, square: Int, height: Height) {
   claim every other, struck in was.strikes {
     @strikes[other] == if other == square { @tidied(square, struck) } else { struck }
   }
+
+  claim result == every letter in @puzzle.options[square] { was.strikes[square].has(letter) }
 
   struck = replace(edit @strikes[square], [])
   @puzzle.raise(square, height)

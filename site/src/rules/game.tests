@@ -25,6 +25,6 @@ test "striking an entered letter takes it out, and entering a struck letter brin
 test "a lift drops the strikes that it makes needless, or all of them if no lookalike is left" {
   (before, after) = each(("CG", "G"), ("GOU", ""), ("S", ""))
   var game = struck(struck(web_and_box(), 3, before), 1, "Z")
-  game.lift_at(3, 7)
+  expect game.lift_at(3, 7) == (before == "GOU")
   expect game.strikes.map(it => spell(it)) == ["", "Z", "", after, ""]
 }

@@ -6,6 +6,9 @@ import ./height { Height, full_height }
 import ./lookalikes { look_alike }
 import ./puzzle { Puzzle }
 
+// `has_cleared` is true if the square's strikes were cleared, since they were all that it had left.
+pub data Lift { square: Int, has_cleared: Bool }
+
 // The claims go by these spec functions, which the code doesn't use.
 spec fn doubt(game: Game, square: Int) -> Int { counted(game, square).size }
 
@@ -37,9 +40,9 @@ spec fn rise(game: Game, square: Int, among: [Letter]) -> Int {
     - game.puzzle.heights[square]
 }
 
-// Lifts the spell on one square, and returns it. Returns none, and spends nothing, if the lifts
-// have run out or no square is in doubt.
-pub fn lift(edit game: Game) -> Int? {
+// Lifts the spell on one square. Returns none, and spends nothing, if the lifts have run out or
+// no square is in doubt.
+pub fn lift(edit game: Game) -> Lift? {
   spec was = old game
   spec size = was.entries.size
   claim (result is none)
@@ -53,48 +56,53 @@ pub fn lift(edit game: Game) -> Int? {
   claim game.puzzle.grid == was.puzzle.grid
 
   // A hint goes to the square with the most letters still possible.
-  claim if result is some(square) {
+  claim if result is some(Lift { square, .. }) {
     0 <= square < size
       and game.lifted == was.lifted + [square]
       and every other in 0..size { doubt(was, other) <= doubt(was, square) }
   }
 
   // It's never wasted on a letter that's right already, and it leaves the other squares alone.
-  claim if result is some(square) {
+  claim if result is some(Lift { square, .. }) {
     was.entries[square] != was.puzzle.answer[square] and every other in 0..size {
       other == square or game.puzzle.heights[other] == was.puzzle.heights[other]
     }
   }
 
   // It always shows more, and stops once it has ruled out half of that square's wrong letters.
-  claim if result is some(square) {
+  claim if result is some(Lift { square, .. }) {
     (from, to) = (was.puzzle.heights[square], game.puzzle.heights[square])
     from < to and is_one_lift(game.puzzle.answer[square], counted(was, square), from, to)
   }
 
   // The player always learns something from it: the square loses a lookalike that wasn't struck.
-  claim if result is some(square) {
+  claim if result is some(Lift { square, .. }) {
     any letter in was.puzzle.options[square] {
       not was.strikes[square].has(letter) and not game.puzzle.options[square].has(letter)
     }
   }
 
   // Its strikes are tidied, and no other square's change.
-  claim if result is some(square) {
+  claim if result is some(Lift { square, .. }) {
     every other, struck in was.strikes {
       game.strikes[other] == if other == square { game.tidied(square, struck) } else { struck }
     }
   }
 
+  // It says that they were cleared exactly when every lookalike that's left had been struck.
+  claim if result is some(Lift { square, has_cleared }) {
+    has_cleared == every letter in game.puzzle.options[square] { was.strikes[square].has(letter) }
+  }
+
   // A square is only lifted again if no other that's as doubtful is waiting for its first lift.
-  claim if result is some(square) and was.lifted.has(square) {
+  claim if result is some(Lift { square, .. }) and was.lifted.has(square) {
     every other in 0..size {
       doubt(was, other) < doubt(was, square) or was.lifted.has(other)
     }
   }
 
   // Any other tie goes to the lift of fewest notches, and then to the first in reading order.
-  claim if result is some(square) {
+  claim if result is some(Lift { square, .. }) {
     rise = game.puzzle.heights[square] - was.puzzle.heights[square]
     every other, from in was.puzzle.heights {
       is_tied =
@@ -111,8 +119,7 @@ pub fn lift(edit game: Game) -> Int? {
   height = lifted_height(game, square, doubts[square])
   prove doubts[square][0] != doubts[square][1]
   prove any letter in doubts[square] { not look_alike(game.puzzle.answer[square], letter, height) }
-  game.lift_at(square, height)
-  square
+  Lift { square, has_cleared: game.lift_at(square, height) }
 }
 
 // A tie goes to a square that hasn't been lifted, then to the smallest lift, and then to the first.

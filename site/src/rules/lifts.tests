@@ -9,35 +9,35 @@ fn options_of(game: Game) -> Text { game.puzzle.options.map(it => spell(it)).joi
 test "each lift goes to the most doubtful square, and a fourth is refused" {
   var game = web_and_box()
   expect options_of(game) == "W ELZ BD CGJOSU X"
-  expect lift(edit game) == 3
+  expect lift(edit game)?.square == 3
   expect options_of(game) == "W ELZ BD GOU X"
   expect game.puzzle.heights[3] == 7
 
   // Two squares have three letters now, and the E hasn't been lifted yet.
-  expect lift(edit game) == 1
-  expect lift(edit game) == 3
+  expect lift(edit game)?.square == 1
+  expect lift(edit game)?.square == 3
   expect options_of(game) == "W EL BD OU X"
   expect lift(edit game) is none
 }
 
 test "a lift passes over a right letter, but not over a wrong one" {
   var right = typed(web_and_box(), "...O."), wrong = typed(web_and_box(), "...U.")
-  expect lift(edit right) == 1
-  expect lift(edit wrong) == 3
+  expect lift(edit right)?.square == 1
+  expect lift(edit wrong)?.square == 3
 }
 
 test "a tie goes to the smaller lift, and I and T need the whole letter" {
   // The I and the E each need one notch, but the I has more lookalikes.
   var game = game_of(".....", "VIXEN", 7)
-  expect lift(edit game) == 1
+  expect lift(edit game)?.square == 1
   expect options_of(game) == "V IT X EL N"
-  expect lift(edit game) == 3
-  expect lift(edit game) == 1
+  expect lift(edit game)?.square == 3
+  expect lift(edit game)?.square == 1
   expect game.puzzle.heights == [7, 10, 7, 8, 7]
 
   // Neither has been lifted, and the E loses the Z two notches up, long before the I loses the Y.
   var soles = typed(game_of(".....", "VIXEN", 1), "V.X.N")
-  expect lift(edit soles) == 3
+  expect lift(edit soles)?.square == 3
 }
 
 test "no lift is spent if the feet already settle every square that's left" {
@@ -50,7 +50,8 @@ test "no lift is spent once every wrong letter is struck, but one is if a right 
   var settled = struck(typed(web_and_box(), ".E.O."), 2, "D")
   var mistaken = struck(typed(web_and_box(), ".E.O."), 2, "B")
   expect lift(edit settled) is none and settled.lifts_left() == 3
-  expect lift(edit mistaken) == 2 and spell(mistaken.unstruck(2)) == "B"
+  expect lift(edit mistaken) == Lift { square: 2, has_cleared: true }
+  expect spell(mistaken.unstruck(2)) == "B"
 }
 
 // A plain model of a lift. It tries every word in each slot, and every height in each square.
@@ -129,6 +130,6 @@ test "each lift's square and height are the plain model's" (weekday: Weekday, tu
 
     expected = model_lift(game)
     lifted = lift(edit game)
-    expect lifted.map(square => (square, game.puzzle.heights[square])) == expected
+    expect lifted.map(it => (it.square, game.puzzle.heights[it.square])) == expected
   }
 }

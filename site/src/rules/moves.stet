@@ -66,8 +66,7 @@ fn Move.play(self, edit game: Game, is_backward: Bool = false) -> Replay {
   for change in @changes {
     wanted = if is_backward { change.before } else { change.after }
     game.enter(change.square, wanted.entry)
-    game.set_strikes(change.square, wanted.struck)
-    if game.has_only(change.square, wanted.struck) { has_cleared = true }
+    if game.set_strikes(change.square, wanted.struck) { has_cleared = true }
   }
 
   Replay { cursor: @cursor, has_cleared }
