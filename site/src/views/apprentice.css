@@ -48,6 +48,7 @@ svg { flex: none; width: 5.6rem; overflow: visible; }
 @keyframes hover { to { translate: 0 -3px; } }
 @keyframes flick { 50% { rotate: -50deg; } }
 
+/* At these widths, app.css counts the apprentice's height in --above-board. */
 @media (max-width: 46rem) {
   .apprentice { min-height: 4.6rem; }
   svg { width: 3.5rem; }

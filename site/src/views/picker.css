@@ -66,6 +66,7 @@ h2 { margin: 0; font-size: 1.3rem; }
   rotate: -30deg;
 }
 
+/* At these widths, app.css reserves the picker's height as --picker. Keep the two in step. */
 @media (max-width: 46rem) {
   .picker { gap: 0.25rem; padding: 0.4rem 0.5rem 0.5rem; }
   h2 { font-size: 1.05rem; }
@@ -73,7 +74,7 @@ h2 { margin: 0; font-size: 1.3rem; }
   .reel button { font-size: 1.45rem; }
 }
 
-/* On a phone, a square's letters run on into a second column after four. */
+/* On a phone, a square's letters run on into a second column after four, so --picker is less. */
 @media (max-width: 46rem) and (max-height: 60rem) {
   .picker { gap: 0.15rem; padding: 0.25rem 0.25rem 0.3rem; }
   h2, .verdict { line-height: 1.25; }

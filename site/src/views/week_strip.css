@@ -38,6 +38,7 @@ small { color: inherit; font-size: 0.75rem; white-space: nowrap; }
   .part { display: none; }
 }
 
+/* At these widths, app.css counts the strip's height in --above-board. */
 @media (max-width: 46rem) {
   nav { gap: 0; margin-inline: -0.5rem; }
   .step { flex-basis: 1.5rem; }
