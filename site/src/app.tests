@@ -1,9 +1,24 @@
 import test_tabs { BrowserTab, css, open_tab }
-import ./player { board, current_word, open_day, remark, small_letters, strike, type_keys }
+import ./player {
+  board, current_word, open_day, reels, remark, small_letters, square, squares_with, strike,
+  type_keys,
+}
 import ./rules/alphabet { Letter, feet }
 import ./rules/strokes { path }
 
 with test_tabs
+
+test "README.md's example can be played as it's shown" {
+  tab = open_tab("/?day=2027-03-01")
+  expect reels(tab) == ["BD", "GOU", "A"]
+  type_keys(tab, "DOA")
+  expect squares_with(tab, "unlisted") == [0, 1, 2]
+  tab.click(square(0))
+  type_keys(tab, "BOA")
+  expect current_word(tab) == "4 Across" and reels(tab) == ["W", "A", "ITY", "ITY"]
+  for word in ["WAIT", "ABLE", "YES"] { type_keys(tab, word) }
+  expect tab.is_visible("The spell is broken")
+}
 
 test "the board draws each letter's feet, and nothing above them" {
   tab = open_tab("/")
